@@ -1,0 +1,72 @@
+test "a declaration that makes no sense is refused, with its name and the reason" {
+  expect Setting.real("a", 2.0, 1.0, 1.5) fails BadSetting { name: "a", flaw: :reversed_bounds }
+  expect Setting.whole("a", 2, 1, 1) fails BadSetting { flaw: :reversed_bounds, .. }
+  expect Setting.real("a", 0.0, 1.0, each(-0.1, 1.1)) fails BadSetting { flaw: :start_outside, .. }
+  expect Setting.whole("a", 0, 9, each(-1, 10)) fails BadSetting { flaw: :start_outside, .. }
+  expect Setting.real("a", 0.0, 1.0, 0.5, :log) fails BadSetting { flaw: :log_not_positive, .. }
+  expect Setting.whole("a", 0, 9, 5, :log) fails BadSetting { flaw: :log_not_positive, .. }
+  expect "{BadSetting { name: "a", flaw: :start_outside }}"
+    == "the setting a starts outside its bounds"
+}
+
+test "bounds and starts have to be finite" {
+  bad = each(F64.nan(), F64.infinity(), -F64.infinity())
+  expect Setting.real("a", bad, 1.0, 0.5) fails BadSetting { flaw: :not_finite, .. }
+  expect Setting.real("a", 0.0, bad, 0.5) fails BadSetting { flaw: :not_finite, .. }
+  expect Setting.real("a", 0.0, 1.0, bad) fails BadSetting { flaw: :not_finite, .. }
+}
+
+test "a nudge is a fraction of the range" {
+  nudge = each(0.0, -0.1, 1.1, F64.nan())
+  expect Setting.real("a", 0.0, 1.0, 0.5, :linear, nudge) fails BadSetting {
+    flaw: :nudge_out_of_range,
+    ..,
+  }
+
+  expect Setting.whole("a", 0, 9, 5, :linear, nudge) fails BadSetting {
+    flaw: :nudge_out_of_range,
+    ..,
+  }
+}
+
+test "halfway is the mean on a linear scale, and the geometric mean on a log scale" {
+  expect Setting.real("a", -2.0, 6.0, 0.0).value_at(0.5) == :real(2.0)
+  expect Setting.whole("a", -20, -10, -10).value_at(0.5) == :whole(-15)
+  expect Setting.whole("a", 4, 1024, 4, :log).value_at(0.5) == :whole(64)
+
+  rate = Setting.real("a", 0.01, 100.0, 1.0, :log)
+  expect rate.value_at(0.5) is :real(number) and number.is_near(1.0, 1e-12)
+  expect rate.position_of(:real(10.0)).is_near(0.75, 1e-12)
+}
+
+test "the ends of the range are the exact bounds" {
+  setting = Setting.real("a", 0.1, 0.7, 0.3, each(Scale.all))
+  expect setting.value_at(each(-0.5, 0.0)) == :real(0.1)
+  expect setting.value_at(each(1.0, 1.5)) == :real(0.7)
+}
+
+test "the widest ranges don't overflow" {
+  real = Setting.real("a", -F64.max_value(), F64.max_value(), 0.0)
+  expect real.position_of(real.start) == 0.5 and real.value_at(0.5) == :real(0.0)
+
+  whole = Setting.whole("a", Int.min_value(), Int.max_value(), 0)
+  expect whole.position_of(whole.start) == 0.5 and whole.value_at(0.75) == :whole(1 << 62)
+
+  log = Setting.real("a", 1e-300, 1e300, 1.0, :log)
+  expect log.position_of(log.start).is_near(0.5, 1e-12)
+}
+
+test "every whole number in a narrow range can be reached, however large" {
+  low = each(1, 1000, Int.max_value() - 20)
+  setting = Setting.whole("a", low, low + 20, low, each(Scale.all))
+  for offset in 0..=20 {
+    expect setting.value_at(setting.position_of(:whole(low + offset))) == :whole(low + offset)
+  }
+}
+
+test "equal bounds leave one value" {
+  expect Setting.whole("a", 3, 3, 3).value_at(0.4) == :whole(3)
+
+  pinned = Setting.real("a", 0.3, 0.3, 0.3, each(Scale.all))
+  expect pinned.value_at(0.4) == :real(0.3) and pinned.position_of(pinned.start) == 0.0
+}
