@@ -3,6 +3,7 @@
 pub module
 
 import ./src/setting
+import ./src/values
 
 pub type Setting = setting.Setting
 pub type Range = setting.Range
@@ -10,3 +11,6 @@ pub type Scale = setting.Scale
 pub type Value = setting.Value
 pub type BadSetting = setting.BadSetting
 pub type Flaw = setting.Flaw
+pub type Values = values.Values
+pub type Entry = values.Entry
+pub type LookupError = values.LookupError

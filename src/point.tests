@@ -1,0 +1,50 @@
+// Returns the lower and the upper trial of a setting that has been moved by a step.
+fn trials(setting: Setting, step: F64 = 0.0) -> Text {
+  settings = [setting]
+  point = Point.start(settings).moved(settings, [step])
+  "{point.nudged(settings, 1.0, [true], false)} {point.nudged(settings, 1.0, [true], true)}"
+}
+
+test "the two trials nudge each setting in opposite directions" {
+  settings = [
+    Setting.real("a", 0.0, 8.0, 4.0, nudge: 0.25),
+    Setting.whole("b", 1, 256, 16, :log, 0.25),
+  ]
+  point = Point.start(settings)
+  expect "{point.values(settings)}" == "a=4 b=16"
+  expect "{point.nudged(settings, 1.0, [true, false], true)}" == "a=6 b=4"
+  expect "{point.nudged(settings, 1.0, [true, false], false)}" == "a=2 b=64"
+  expect "{point.nudged(settings, 0.5, [true, true], true)}" == "a=5 b=32"
+}
+
+test "a bound cuts a nudge short, and the width says so" {
+  settings = [Setting.real("a", 0.0, 8.0, 1.0, nudge: 0.25)]
+  expect trials(settings[0]) == "a=0 a=3"
+  expect Point.start(settings).widths(settings, 1.0) == [0.375]
+}
+
+test "a whole setting is tried at two values, however small its nudge" {
+  expect trials(Setting.whole("a", 0, 1, each(0, 1), nudge: 0.001)) == "a=0 a=1"
+  expect trials(Setting.whole("a", 0, 10, 5, nudge: 0.001), 0.01) == "a=5 a=6"
+  expect trials(Setting.whole("a", 0, 10, 5, nudge: 0.001), -0.01) == "a=4 a=5"
+  expect trials(Setting.whole("a", 5, 5, 5)) == "a=5 a=5"
+}
+
+test "small steps of a whole setting add up" {
+  settings = [Setting.whole("a", 0, 10, 5)]
+  once = Point.start(settings).moved(settings, [0.03])
+  expect "{once.values(settings)}" == "a=5"
+  expect "{once.moved(settings, [0.03]).values(settings)}" == "a=6"
+}
+
+test "a move stops at a bound, and comes straight back from it" {
+  settings = [Setting.real("a", 0.0, 8.0, 4.0)]
+  at_bound = Point.start(settings).moved(settings, [7.0])
+  expect "{at_bound.values(settings)}" == "a=8"
+  expect "{at_bound.moved(settings, [-0.25]).values(settings)}" == "a=6"
+}
+
+test "a setting that isn't moved keeps every digit" {
+  settings = [Setting.real("a", 0.001, 7.0, 0.3, :log)]
+  expect Point.start(settings).moved(settings, [0.0]).values(settings).real("a") == 0.3
+}

@@ -1,0 +1,49 @@
+// A value for every setting, which is what a caller runs a trial with.
+
+import ./setting { Setting, Value }
+
+pub data Entry { name: Text, value: Value }
+
+// The entries are in the order that the settings were declared.
+pub data Values { entries: List<Entry> }
+
+Values is Shown {
+  fn text(self) -> Text {
+    @entries.map(entry => "{entry.name}={entry.value}").join(" ")
+  }
+}
+
+pub type LookupError = unknown(Text) | not_real(Text) | not_whole(Text)
+
+LookupError is Shown {
+  fn text(self) -> Text {
+    match self {
+      :unknown(name) => "no setting is named {name}"
+      :not_real(name) => "the setting {name} is whole, and was read as real"
+      :not_whole(name) => "the setting {name} is real, and was read as whole"
+    }
+  }
+}
+
+pub fn Values.get(self, name: Str) -> Value? {
+  @entries.first_where(entry => entry.name == name)?.value
+}
+
+pub fn Values.real(self, name: Str) -> F64 fails LookupError {
+  value = @get(name) else fail :unknown(name)
+  :real(number) = value else fail :not_real(name)
+  number
+}
+
+pub fn Values.whole(self, name: Str) -> Int fails LookupError {
+  value = @get(name) else fail :unknown(name)
+  :whole(number) = value else fail :not_whole(name)
+  number
+}
+
+// Whether each setting has a value under its name, of its kind and within its bounds.
+pub spec fn Values.fit(self, settings: [Setting]) -> Bool {
+  @entries.size == settings.size and every i, entry in @entries {
+    entry.name == settings[i].name and settings[i].allows(entry.value)
+  }
+}
