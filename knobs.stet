@@ -2,6 +2,7 @@
 
 pub module
 
+import ./src/ledger
 import ./src/setting
 import ./src/values
 
@@ -14,3 +15,5 @@ pub type Flaw = setting.Flaw
 pub type Values = values.Values
 pub type Entry = values.Entry
 pub type LookupError = values.LookupError
+pub type Side = ledger.Side
+pub type ReportError = ledger.ReportError

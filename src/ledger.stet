@@ -1,0 +1,119 @@
+// The pairs that have been handed out and not yet used, with the scores that have arrived so far.
+
+pub type Side = first | second
+
+pub type ReportError =
+  | unknown_pair(Int)
+  // The score has arrived before, or the pair was abandoned.
+  | not_awaited(Int)
+  | score_not_finite(Int)
+
+ReportError is Shown {
+  fn text(self) -> Text {
+    match self {
+      :unknown_pair(id) => "pair {id} was never handed out"
+      :not_awaited(id) => "pair {id} isn't waiting for that score"
+      :score_not_finite(id) => "a score for pair {id} isn't finite"
+    }
+  }
+}
+
+// Why a pair was handed out. A nudge keeps its signs.
+pub type Plan = repeat | nudge(List<Bool>) | confirm
+
+pub data Slot { plan: Plan, first: F64? = none, second: F64? = none }
+pub data Scored { plan: Plan, first: F64, second: F64 }
+
+pub type Ledger { pub readonly slots: Map<Int, Slot>, pub readonly next_id: Int }
+  claim every id, _ in @slots { id < @next_id }
+
+  // Once a score has arrived or been given up on, it's never awaited again.
+  claim every method { @reopens_nothing_since(old self) }
+
+pub spec fn Ledger.reopens_nothing_since(self, before: Ledger) -> Bool {
+  @next_id >= before.next_id and every id: Int, side: Side {
+    if id < before.next_id and @awaits(id, side) { before.awaits(id, side) }
+  }
+}
+
+pub fn Ledger.new() -> Ledger { Ledger { slots: Map(), next_id: 1 } }
+
+pub fn Slot.score(self, side: Side) -> F64? {
+  if side == :first { @first } else { @second }
+}
+
+fn Slot.is_scored(self) -> Bool { @first is not none and @second is not none }
+
+pub fn Ledger.awaits(self, id: Int, side: Side) -> Bool {
+  @slots.get(id) is some(slot) and slot.score(side) is none
+}
+
+// Returns the ids of the pairs that lack a score, oldest first.
+pub fn Ledger.pending(self) -> List<Int> {
+  @slots.filter_map((id, slot) => if slot.is_scored() { none } else { id })
+}
+
+pub fn Ledger.is_scored(self) -> Bool {
+  claim result == every id: Int, side: Side { not @awaits(id, side) }
+
+  @slots.all((_, slot) => slot.is_scored())
+}
+
+// Returns the new pair's id.
+pub fn Ledger.open(edit self, take plan: Plan) -> Int {
+  claim result == old @next_id and @awaits(result, :first) and @awaits(result, :second)
+
+  id = @next_id
+  @next_id += 1
+  @slots[id] = Slot { plan }
+  id
+}
+
+pub fn Ledger.record(edit self, id: Int, side: Side, score: F64) fails ReportError {
+  claim succeeds == ((old self).awaits(id, side) and score.is_finite())
+  claim if fails { identical(self, old self) }
+  claim if succeeds { @slots.get(id) is some(slot) and slot.score(side) == score }
+  claim every other: Int, other_side: Side {
+    (other == id and other_side == side)
+      or @awaits(other, other_side) == (old self).awaits(other, other_side)
+  }
+
+  if not @awaits(id, side) { fail @refusal(id) }
+  if not score.is_finite() { fail :score_not_finite(id) }
+
+  edit slot = @slots[id]
+  match side {
+    :first => slot.first = score
+    :second => slot.second = score
+  }
+}
+
+// Forgets a pair that lacks a score, along with the score that it has.
+pub fn Ledger.abandon(edit self, id: Int) fails ReportError {
+  claim succeeds == ((old self).awaits(id, :first) or (old self).awaits(id, :second))
+  claim if fails { identical(self, old self) } else { not @slots.has(id) }
+
+  if not (@awaits(id, :first) or @awaits(id, :second)) { fail @refusal(id) }
+
+  // This keeps the others in order, which swap_remove wouldn't.
+  @slots.retain((other, _) => other != id)
+}
+
+// Removes all the pairs. They're returned in the order that they were handed out, so the order in
+// which their scores arrived can't affect anything.
+pub fn Ledger.take_all(edit self) -> List<Scored> {
+  proved require @is_scored()
+  claim result.size == old @slots.size and @slots.size == 0
+
+  scored = @slots.map((_, slot) => {
+    (some(first), some(second)) = (slot.first, slot.second) else panic("every pair is scored")
+    Scored { plan: slot.plan, first, second }
+  })
+
+  @slots.clear()
+  scored
+}
+
+fn Ledger.refusal(self, id: Int) -> ReportError {
+  if 1 <= id < @next_id { :not_awaited(id) } else { :unknown_pair(id) }
+}
