@@ -1,0 +1,52 @@
+// Turns a round of scored nudges into a slope and a step for every setting.
+
+// No pair counts for more than this many typical gaps, so that one wild score can't throw the
+// settings across their ranges.
+const largest_gap = 3.0
+
+// The difference is the first score minus the second, and the first trial went up where the sign is
+// true.
+pub data Nudge { signs: List<Bool>, difference: F64 }
+
+// Scores are counted in typical gaps here, which makes the tuning independent of their unit.
+pub data Round {
+  pairs: Int,
+  typical_gap: F64,
+  // The width of each setting's bracket, as a fraction of its range.
+  widths: List<F64>,
+  // For each setting, the scores with it nudged up minus those with it nudged down.
+  rises: List<F64>,
+} where rises.size == widths.size
+
+pub fn Round.of(nudges: [Nudge], take widths: List<F64>, typical_gap: F64) -> Round {
+  claim result.widths.size == old widths.size
+
+  var rises = List.filled(widths.size, 0.0)
+  for nudge in nudges {
+    gap = (nudge.difference / typical_gap).clamp(-largest_gap, largest_gap)
+    for i, width in widths {
+      // A setting that was the same in both trials had no part in their difference.
+      if width > 0.0 {
+        rises[i] += if nudge.signs[i] { gap } else { -gap }
+      }
+    }
+  }
+
+  Round { pairs: nudges.size, typical_gap, widths, rises }
+}
+
+// Returns a step uphill for each setting, as a fraction of its range. If every pair favors one side
+// by the typical gap and there's no noise, the step is `size` nudges. Noise makes it shorter, down
+// to half of that when it explains the whole gap.
+pub fn Round.steps(self, size: F64, noise: F64) -> List<F64> {
+  claim result.size == @widths.size
+
+  gain = size / (1.0 + noise / @typical_gap)
+  List.filled_by(@widths.size, i => gain * (@rises[i] / F64(@pairs)) * (@widths[i] / 2.0))
+}
+
+// Subtracts two finite scores. A gap too large for a float becomes the largest float, which changes
+// nothing once it's capped as an outlier.
+pub fn difference(first: F64, second: F64) -> F64 { saturated(first - second) }
+
+fn saturated(number: F64) -> F64 { number.clamp(-F64.max_value(), F64.max_value()) }

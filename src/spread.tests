@@ -1,0 +1,31 @@
+fn spread_of(nudges: [F64], repeats: [F64]) -> Spread {
+  var spread = Spread.new()
+  for difference in nudges { spread.add_nudge(difference) }
+  for difference in repeats { spread.add_repeat(difference) }
+  spread
+}
+
+expect Spread.new().typical_gap() is none and Spread.new().noise() is none
+
+test "the typical gap ignores direction, ties and outliers" {
+  expect spread_of([-3.0, 0.0, 0.0, 0.0, 2.0, 1e300], []).typical_gap() == 3.0
+  expect spread_of([1e300, 2.0], []).typical_gap() == 2.0
+  expect spread_of([0.0], []).typical_gap() is none
+}
+
+test "noise comes from repeats, where a tie does count" {
+  expect spread_of([], [1.0, -2.0, 1e300]).noise() == 2.0
+  expect spread_of([5.0], [0.0, 0.0, 1.0]).noise() == 0.0
+}
+
+test "noise is never put above the gap between nudges" {
+  expect spread_of([0.5], [4.0]).noise() == 0.5
+}
+
+test "old gaps are forgotten" {
+  spread = spread_of(
+    List.filled(100, 9.0) + List.filled(16, 2.0),
+    List.filled(100, 9.0) + List.filled(5, 1.0),
+  )
+  expect spread.typical_gap() == 2.0 and spread.noise() == 1.0
+}
