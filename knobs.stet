@@ -2,7 +2,8 @@
 
 pub module
 
-import ./src/ledger
+import ./src/ledger { Ledger }
+import ./src/search { Search }
 import ./src/setting
 import ./src/values
 
@@ -17,3 +18,118 @@ pub type Entry = values.Entry
 pub type LookupError = values.LookupError
 pub type Side = ledger.Side
 pub type ReportError = ledger.ReportError
+pub type Goal = search.Goal
+pub type Options = search.Options
+pub type PairCount = search.PairCount
+pub type StepSize = search.StepSize
+pub type Outcome = search.Outcome
+
+pub type Purpose =
+  // Both trials have the current settings, to measure the noise.
+  | repeat
+  // The trials nudge every setting in opposite directions.
+  | nudge
+
+// Two trials to run. Report each one's score with the pair's id.
+pub data Pair { id: Int, purpose: Purpose, first: Values, second: Values }
+
+pub data WrongSignCount { expected: Int, found: Int }
+
+WrongSignCount is Shown {
+  fn text(self) -> Text {
+    "expected {@expected} signs, one for each setting, but got {@found}"
+  }
+}
+
+pub type Tuner { search: Search, ledger: Ledger }
+  // Nothing but a score changes the settings, or anything else that has been learned.
+  claim every method except [report] { identical(@search, old @search) }
+  claim every method { identical(@search.settings, old @search.settings) }
+  claim every method { @ledger.reopens_nothing_since(old @ledger) }
+
+pub fn Tuner.new(settings: [Setting], goal: Goal, options: Options = Options {}) -> Tuner
+    fails BadSetting {
+  claim if succeeds { identical(result.search.settings, settings) }
+
+  var names = Set<Text>()
+  for declared in settings {
+    if not names.add(declared.name) {
+      fail BadSetting { name: declared.name, flaw: :duplicate_name }
+    }
+  }
+
+  Tuner { search: Search.new(settings, goal, options), ledger: Ledger.new() }
+}
+
+// Hands out the next pair of trials, or returns none if the round has all its pairs and is waiting
+// for their scores. Pass a fresh, fair, random sign for each setting. Where it's true, the first
+// trial nudges the setting up.
+pub fn Tuner.next_pair(edit self, signs: [Bool]) -> Pair? fails WrongSignCount {
+  claim fails == (signs.size != @search.settings.size)
+  claim if fails { identical(self, old self) }
+  claim if succeeds and result is some(pair) {
+    pair.first.fit(@search.settings) and pair.second.fit(@search.settings)
+  }
+
+  claim if succeeds and result is some(pair) {
+    pair.id == old @ledger.next_id and @awaits(pair.id, :first) and @awaits(pair.id, :second)
+  }
+
+  expected = @search.settings.size
+  if signs.size != expected { fail WrongSignCount { expected, found: signs.size } }
+  if not @search.has_room(@ledger.slots.size) { return none }
+
+  plan = @search.plan(@ledger.slots.count((_, slot) => slot.plan is :repeat), signs)
+  (first, second) = @search.trials(plan)
+  purpose: Purpose = if plan is :nudge(_) { :nudge } else { :repeat }
+  Pair { id: @ledger.open(plan), purpose, first, second }
+}
+
+// Records one trial's score. Scores may arrive in any order, and the last of a round ends it.
+pub fn Tuner.report(edit self, id: Int, side: Side, score: F64) -> Outcome fails ReportError {
+  claim succeeds == ((old self).awaits(id, side) and score.is_finite())
+  claim if fails { identical(self, old self) } else { not @awaits(id, side) }
+
+  // While any other score is missing, nothing is learned.
+  claim every other: Int, other_side: Side {
+    if (old self).awaits(other, other_side) and (other != id or other_side != side) {
+      identical(@search, old @search) and @awaits(other, other_side)
+    }
+  }
+
+  // Learning from a round uses up all of its pairs.
+  claim if succeeds {
+    if result == :recorded { identical(@search, old @search) } else { @ledger.slots.size == 0 }
+  }
+
+  @ledger.record(id, side, score)
+  if @search.has_room(@ledger.slots.size) or not @ledger.is_scored() { return :recorded }
+  @search.learn(@ledger.take_all())
+}
+
+// Gives up on a pair whose scores won't both arrive. It has no effect on the settings, and
+// next_pair hands out another in its place.
+pub fn Tuner.abandon(edit self, id: Int) fails ReportError {
+  claim succeeds == ((old self).awaits(id, :first) or (old self).awaits(id, :second))
+  claim if fails { identical(self, old self) } else { not @ledger.slots.has(id) }
+
+  @ledger.abandon(id)
+}
+
+// Whether a trial has been handed out and still needs its score.
+pub fn Tuner.awaits(self, id: Int, side: Side) -> Bool { @ledger.awaits(id, side) }
+
+// The ids of the pairs that still need a score, oldest first.
+pub fn Tuner.pending(self) -> List<Int> { @ledger.pending() }
+
+pub fn Tuner.current(self) -> Values {
+  claim result.fit(@search.settings)
+
+  @search.current()
+}
+
+// The typical gap between two scores of the same settings, or none before the first round ends.
+pub fn Tuner.noise(self) -> F64? { @search.spread.noise() }
+
+// What the option step_size has shrunk to.
+pub fn Tuner.step_size(self) -> F64 { @search.step_size() }

@@ -1,0 +1,124 @@
+// Decides what each round tries, and how its scores move the settings. It only ever sees whole
+// rounds, in which every pair has both scores.
+
+import ./ledger { Plan, Scored }
+import ./point { Point }
+import ./setting { Setting }
+import ./slopes { Nudge, Round }
+import ./spread { Spread }
+import ./values { Values }
+
+pub type Goal = minimize | maximize
+
+pub type PairCount = Int where it >= 1
+pub type StepSize = F64 where it > 0.0 and it.is_finite()
+
+pub data Options {
+  // How many pairs of nudges are averaged for each move. They can all run at the same time.
+  pairs_per_move: PairCount = 8,
+  // The size of the first steps, in nudges, for a setting that every pair agrees on.
+  step_size: StepSize = 0.6,
+}
+
+// What a score led to.
+pub type Outcome =
+  // The round needs more scores, and nothing has changed.
+  | recorded
+  // The round is over, and the settings have the values that they had.
+  | stayed
+  | moved
+
+// The first round has several repeats to measure the noise, and later ones keep that up to date.
+const first_repeats = 5
+const rounds_per_repeat = 4
+
+// Steps and nudges shrink by Spall's usual powers, over a time scale of this many moves.
+const settling_age = 20.0
+const step_decay = 0.602
+const nudge_decay = 0.101
+
+pub type Search {
+  pub readonly settings: List<Setting>,
+  pub readonly goal: Goal,
+  pub readonly options: Options,
+  pub readonly point: Point,
+  pub readonly spread: Spread,
+  rounds: Size = 0,
+  // Steps and nudges shrink as this grows.
+  age: Size = 0,
+}
+  claim @point.fits(@settings)
+  claim every method { identical(@settings, old @settings) }
+
+pub fn Search.new(settings: [Setting], goal: Goal, options: Options) -> Search {
+  claim identical(result.settings, settings)
+
+  Search { settings, goal, options, point: Point.start(settings), spread: Spread.new() }
+}
+
+pub fn Search.current(self) -> Values {
+  claim result.fit(@settings)
+
+  @point.values(@settings)
+}
+
+pub fn Search.step_size(self) -> F64 { @options.step_size * @decay(step_decay) }
+
+fn Search.reach(self) -> F64 { @decay(nudge_decay) }
+
+fn Search.decay(self, power: F64) -> F64 { (1.0 + F64(@age) / settling_age).pow(-power) }
+
+fn Search.repeats(self) -> Int {
+  if @rounds == 0 { first_repeats } else if @rounds % rounds_per_repeat == 0 { 1 } else { 0 }
+}
+
+// Whether a round with this many pairs needs another.
+pub fn Search.has_room(self, pairs: Size) -> Bool { pairs - @repeats() < @options.pairs_per_move }
+
+// Chooses the round's next pair, given how many repeats it has already.
+pub fn Search.plan(self, repeats: Int, signs: [Bool]) -> Plan {
+  if repeats < @repeats() { :repeat } else { :nudge(signs) }
+}
+
+pub fn Search.trials(self, plan: Plan) -> (Values, Values) {
+  proved require if plan is :nudge(signs) { signs.size == @settings.size }
+  claim result.0.fit(@settings) and result.1.fit(@settings)
+
+  match plan {
+    :repeat | :confirm => (@current(), @current())
+    :nudge(signs) => (
+      @point.nudged(@settings, @reach(), signs, up: true),
+      @point.nudged(@settings, @reach(), signs, up: false),
+    )
+  }
+}
+
+// Moves the settings by what a round found.
+pub fn Search.learn(edit self, pairs: [Scored]) -> Outcome {
+  claim result != :recorded
+
+  var nudges = List<Nudge>()
+  for pair in pairs {
+    difference = slopes.difference(pair.first, pair.second)
+    if pair.plan is :nudge(signs) {
+      @spread.add_nudge(difference)
+      nudges.push(Nudge { signs, difference })
+    } else {
+      @spread.add_repeat(difference)
+    }
+  }
+
+  @rounds += 1
+
+  // The nudges mustn't shrink on a plateau, where they're already too small to show anything.
+  if nudges.all(nudge => nudge.difference == 0.0) { return :stayed }
+
+  typical_gap = @spread.typical_gap() else panic("a pair that didn't tie has left a gap")
+  noise = @spread.noise() else panic("the first round has repeats")
+  round = Round.of(nudges, @point.widths(@settings, @reach()), typical_gap)
+  size = if @goal == :maximize { @step_size() } else { -@step_size() }
+  before = @current()
+  @point = @point.moved(@settings, round.steps(size, noise))
+  @age += 1
+  if @current() == before { :stayed } else { :moved }
+}
