@@ -22,6 +22,7 @@ pub type Goal = search.Goal
 pub type Options = search.Options
 pub type PairCount = search.PairCount
 pub type StepSize = search.StepSize
+pub type Tolerance = search.Tolerance
 pub type Outcome = search.Outcome
 
 pub type Purpose =
@@ -29,6 +30,8 @@ pub type Purpose =
   | repeat
   // The trials nudge every setting in opposite directions.
   | nudge
+  // The first trial has the settings after a move, and the second has those before it.
+  | confirm
 
 // Two trials to run. Report each one's score with the pair's id.
 pub data Pair { id: Int, purpose: Purpose, first: Values, second: Values }
@@ -81,7 +84,12 @@ pub fn Tuner.next_pair(edit self, signs: [Bool]) -> Pair? fails WrongSignCount {
 
   plan = @search.plan(@ledger.slots.count((_, slot) => slot.plan is :repeat), signs)
   (first, second) = @search.trials(plan)
-  purpose: Purpose = if plan is :nudge(_) { :nudge } else { :repeat }
+  purpose: Purpose = match plan {
+    :repeat => :repeat
+    :nudge(_) => :nudge
+    :confirm => :confirm
+  }
+
   Pair { id: @ledger.open(plan), purpose, first, second }
 }
 
@@ -100,6 +108,18 @@ pub fn Tuner.report(edit self, id: Int, side: Side, score: F64) -> Outcome fails
   // Learning from a round uses up all of its pairs.
   claim if succeeds {
     if result == :recorded { identical(@search, old @search) } else { @ledger.slots.size == 0 }
+  }
+
+  // The settings from before a move are what an undo brings back, to the last bit.
+  claim if succeeds {
+    match result {
+      :recorded => true
+      :stayed => @current() == (old self).current() and @confirmed() == (old self).confirmed()
+      :moved => identical(@confirmed(), (old self).current())
+      :kept => identical(@current(), (old self).current()) and identical(@confirmed(), @current())
+      :undone =>
+        identical(@current(), (old self).confirmed()) and identical(@confirmed(), @current())
+    }
   }
 
   @ledger.record(id, side, score)
@@ -122,10 +142,18 @@ pub fn Tuner.awaits(self, id: Int, side: Side) -> Bool { @ledger.awaits(id, side
 // The ids of the pairs that still need a score, oldest first.
 pub fn Tuner.pending(self) -> List<Int> { @ledger.pending() }
 
+// The latest settings, including a move that's still to be confirmed.
 pub fn Tuner.current(self) -> Values {
   claim result.fit(@search.settings)
 
   @search.current()
+}
+
+// The settings to put to use: the latest, leaving out a move that's still to be confirmed.
+pub fn Tuner.confirmed(self) -> Values {
+  claim result.fit(@search.settings)
+
+  @search.confirmed()
 }
 
 // The typical gap between two scores of the same settings, or none before the first round ends.

@@ -6,7 +6,9 @@ fn one_knob(
   Tuner.new([Setting.real("x", 0.0, 8.0, 4.0, nudge: 0.25)], goal, options)
 }
 
-fn Tuner.pair(edit self) -> Pair { @next_pair([true]) else panic("the round has room") }
+fn Tuner.pair(edit self) -> Pair {
+  @next_pair(@search.settings.map(_ => true)) else panic("the round has room")
+}
 
 fn Tuner.x(self) -> F64 { @current().real("x") }
 
@@ -81,4 +83,67 @@ test "an abandoned repeat is replaced by a repeat" {
   expect purposes == [:repeat, :repeat, :repeat, :repeat, :repeat, :nudge]
   tuner.abandon(2)
   expect tuner.pair().purpose == :repeat
+}
+
+// Returns a tuner that has just moved from 4 toward its goal.
+fn after_a_move(goal: Goal, noise: F64, tolerance: Tolerance = 2.0) -> Tuner {
+  var tuner = one_knob(goal, Options { pairs_per_move: 1, tolerance })
+  expect tuner.score(tuner.calibrate(noise), 30.0, 10.0) == :moved
+  tuner
+}
+
+test "a move is confirmed by one pair, against the previous settings" {
+  var tuner = after_a_move(:maximize, 0.0)
+  pair = tuner.pair()
+  expect pair.purpose == :confirm and tuner.next_pair([true]) is none
+  expect pair.first == tuner.current() and "{pair.second}" == "x=4"
+  expect tuner.confirmed() == pair.second
+
+  expect tuner.score(pair, 2.0, 1.0) == :kept
+  expect tuner.current() == pair.first and tuner.confirmed() == pair.first
+  expect tuner.pair().purpose == :nudge
+}
+
+fn verdict(goal: Goal, noise: F64, tolerance: Tolerance, moved: F64, previous: F64) -> Outcome {
+  var tuner = after_a_move(goal, noise, tolerance)
+  tuner.score(tuner.pair(), moved, previous)
+}
+
+test verdict {
+  :maximize, 0.0, 2.0, 10.0, 10.0                        => :kept
+  :maximize, 0.0, 2.0, 9.999, 10.0                       => :undone
+  :maximize, 1.0, 2.0, 8.0, 10.0                         => :kept
+  :maximize, 1.0, 2.0, 7.999, 10.0                       => :undone
+  :maximize, 1.0, 0.0, 9.999, 10.0                       => :undone
+  :minimize, 0.0, 2.0, 10.0, 10.0                        => :kept
+  :minimize, 1.0, 2.0, -50.0, 10.0                       => :kept
+  :minimize, 1.0, 2.0, 12.0, 10.0                        => :kept
+  :minimize, 1.0, 2.0, 12.001, 10.0                      => :undone
+  :minimize, 1.0, 2.0, F64.max_value(), -F64.max_value() => :undone
+}
+
+test "an undone move restores the settings exactly, and the next step is shorter" {
+  settings = [Setting.real("rate", 0.001, 7.0, 0.3, :log), Setting.whole("size", 1, 999, 77, :log)]
+  var tuner = Tuner.new(settings, :maximize, Options { pairs_per_move: 1 })
+  before = tuner.current()
+  pair = tuner.calibrate()
+  expect tuner.score(pair, 2.0, 1.0) == :moved and tuner.current() != before
+
+  step_size = tuner.step_size()
+  expect tuner.score(tuner.pair(), 1.0, 2.0) == :undone
+  expect tuner.current() == before and tuner.step_size() < step_size
+}
+
+test "a confirmation that's abandoned is handed out again" {
+  var tuner = after_a_move(:maximize, 0.0)
+  lost = tuner.pair()
+  tuner.abandon(lost.id)
+  expect tuner.pair() == Pair { ..lost, id: lost.id + 1 }
+}
+
+test "a step too small to change a whole setting needs no confirmation, and isn't lost" {
+  options = Options { pairs_per_move: 1, step_size: 0.6 }
+  var tuner = Tuner.new([Setting.whole("on", 0, 1, 0)], :maximize, options)
+  expect tuner.score(tuner.calibrate(), 2.0, 1.0) == :stayed
+  expect tuner.score(tuner.calibrate(), 2.0, 1.0) == :moved and tuner.current().whole("on") == 1
 }

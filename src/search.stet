@@ -12,12 +12,15 @@ pub type Goal = minimize | maximize
 
 pub type PairCount = Int where it >= 1
 pub type StepSize = F64 where it > 0.0 and it.is_finite()
+pub type Tolerance = F64 where it >= 0.0 and it.is_finite()
 
 pub data Options {
   // How many pairs of nudges are averaged for each move. They can all run at the same time.
   pairs_per_move: PairCount = 8,
   // The size of the first steps, in nudges, for a setting that every pair agrees on.
   step_size: StepSize = 0.6,
+  // A move is undone if it scores worse by more than this many times the measured noise.
+  tolerance: Tolerance = 2.0,
 }
 
 // What a score led to.
@@ -26,7 +29,12 @@ pub type Outcome =
   | recorded
   // The round is over, and the settings have the values that they had.
   | stayed
+  // The settings have moved, and the next pair is the move's confirmation.
   | moved
+  // The move passed its confirmation.
+  | kept
+  // The move failed its confirmation, and the previous settings are back.
+  | undone
 
 // The first round has several repeats to measure the noise, and later ones keep that up to date.
 const first_repeats = 5
@@ -37,17 +45,23 @@ const settling_age = 20.0
 const step_decay = 0.602
 const nudge_decay = 0.101
 
+// A move that was undone may have overshot, so it ages the search as much as this many more would.
+const undo_aging = 3
+
 pub type Search {
   pub readonly settings: List<Setting>,
   pub readonly goal: Goal,
   pub readonly options: Options,
+  // A move leaves this alone until it's confirmed, so undoing one takes no arithmetic.
   pub readonly point: Point,
+  pub readonly move: Point? = none,
   pub readonly spread: Spread,
   rounds: Size = 0,
   // Steps and nudges shrink as this grows.
   age: Size = 0,
 }
   claim @point.fits(@settings)
+  claim if @move is some(move) { move.fits(@settings) }
   claim every method { identical(@settings, old @settings) }
 
 pub fn Search.new(settings: [Setting], goal: Goal, options: Options) -> Search {
@@ -57,6 +71,12 @@ pub fn Search.new(settings: [Setting], goal: Goal, options: Options) -> Search {
 }
 
 pub fn Search.current(self) -> Values {
+  claim result.fit(@settings)
+
+  (@move else @point).values(@settings)
+}
+
+pub fn Search.confirmed(self) -> Values {
   claim result.fit(@settings)
 
   @point.values(@settings)
@@ -73,11 +93,13 @@ fn Search.repeats(self) -> Int {
 }
 
 // Whether a round with this many pairs needs another.
-pub fn Search.has_room(self, pairs: Size) -> Bool { pairs - @repeats() < @options.pairs_per_move }
+pub fn Search.has_room(self, pairs: Size) -> Bool {
+  if @move is not none { pairs == 0 } else { pairs - @repeats() < @options.pairs_per_move }
+}
 
 // Chooses the round's next pair, given how many repeats it has already.
 pub fn Search.plan(self, repeats: Int, signs: [Bool]) -> Plan {
-  if repeats < @repeats() { :repeat } else { :nudge(signs) }
+  if @move is not none { :confirm } else if repeats < @repeats() { :repeat } else { :nudge(signs) }
 }
 
 pub fn Search.trials(self, plan: Plan) -> (Values, Values) {
@@ -85,7 +107,8 @@ pub fn Search.trials(self, plan: Plan) -> (Values, Values) {
   claim result.0.fit(@settings) and result.1.fit(@settings)
 
   match plan {
-    :repeat | :confirm => (@current(), @current())
+    :repeat => (@current(), @current())
+    :confirm => (@current(), @confirmed())
     :nudge(signs) => (
       @point.nudged(@settings, @reach(), signs, up: true),
       @point.nudged(@settings, @reach(), signs, up: false),
@@ -93,9 +116,35 @@ pub fn Search.trials(self, plan: Plan) -> (Values, Values) {
   }
 }
 
-// Moves the settings by what a round found.
+// Acts on a finished round.
 pub fn Search.learn(edit self, pairs: [Scored]) -> Outcome {
-  claim result != :recorded
+  if @move is none { return @propose(pairs) }
+
+  [pair] = pairs else panic("a confirmation is one pair")
+  @judge(moved: pair.first, previous: pair.second)
+}
+
+fn Search.judge(edit self, moved: F64, previous: F64) -> Outcome {
+  move = @move.take() else panic("there's a move to judge")
+  noise = @spread.noise() else panic("the first round has repeats")
+  if is_harmful(@goal, moved, previous, @options.tolerance * noise) {
+    @age += undo_aging
+    return :undone
+  }
+
+  @point = move
+  :kept
+}
+
+fn is_harmful(goal: Goal, moved: F64, previous: F64, allowance: F64) -> Bool {
+  match goal {
+    :minimize => moved > previous + allowance
+    :maximize => moved < previous - allowance
+  }
+}
+
+fn Search.propose(edit self, pairs: [Scored]) -> Outcome {
+  claim result is :stayed | :moved
 
   var nudges = List<Nudge>()
   for pair in pairs {
@@ -117,8 +166,15 @@ pub fn Search.learn(edit self, pairs: [Scored]) -> Outcome {
   noise = @spread.noise() else panic("the first round has repeats")
   round = Round.of(nudges, @point.widths(@settings, @reach()), typical_gap)
   size = if @goal == :maximize { @step_size() } else { -@step_size() }
-  before = @current()
-  @point = @point.moved(@settings, round.steps(size, noise))
+  move = @point.moved(@settings, round.steps(size, noise))
   @age += 1
-  if @current() == before { :stayed } else { :moved }
+
+  // If only the positions of whole settings changed, no trial could tell the difference.
+  if move.values(@settings) == @confirmed() {
+    @point = move
+    return :stayed
+  }
+
+  @move = move
+  :moved
 }
