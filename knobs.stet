@@ -2,6 +2,7 @@
 
 pub module
 
+import ./src/influence
 import ./src/ledger { Ledger }
 import ./src/search { Search }
 import ./src/setting
@@ -24,6 +25,7 @@ pub type PairCount = search.PairCount
 pub type StepSize = search.StepSize
 pub type Tolerance = search.Tolerance
 pub type Outcome = search.Outcome
+pub type Influence = influence.Influence
 
 pub type Purpose =
   // Both trials have the current settings, to measure the noise.
@@ -155,6 +157,9 @@ pub fn Tuner.confirmed(self) -> Values {
 
   @search.confirmed()
 }
+
+// How much each setting seems to affect the score, with the strongest evidence first.
+pub fn Tuner.influences(self) -> List<Influence> { @search.evidence.ranked() }
 
 // The typical gap between two scores of the same settings, or none before the first round ends.
 pub fn Tuner.noise(self) -> F64? { @search.spread.noise() }

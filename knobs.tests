@@ -50,6 +50,13 @@ test "the settings move toward the goal once both scores are in, and only once" 
   expect tuner.x() == if goal == :maximize { 5.0 } else { 3.0 }
 }
 
+test "the slope is averaged over the pairs, including those that tie" {
+  var tuner = one_knob()
+  expect tuner.score(tuner.calibrate(), 7.0, 7.0) == :stayed
+  expect tuner.score(tuner.calibrate(), 30.0, 10.0) == :moved
+  expect tuner.influences()[0].slope == 20.0
+}
+
 test "the measured noise shortens the step" {
   var tuner = one_knob()
   pair = tuner.calibrate(noise: 20.0)

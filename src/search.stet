@@ -1,6 +1,7 @@
 // Decides what each round tries, and how its scores move the settings. It only ever sees whole
 // rounds, in which every pair has both scores.
 
+import ./influence { Evidence }
 import ./ledger { Plan, Scored }
 import ./point { Point }
 import ./setting { Setting }
@@ -56,6 +57,7 @@ pub type Search {
   pub readonly point: Point,
   pub readonly move: Point? = none,
   pub readonly spread: Spread,
+  pub readonly evidence: Evidence,
   rounds: Size = 0,
   // Steps and nudges shrink as this grows.
   age: Size = 0,
@@ -67,7 +69,8 @@ pub type Search {
 pub fn Search.new(settings: [Setting], goal: Goal, options: Options) -> Search {
   claim identical(result.settings, settings)
 
-  Search { settings, goal, options, point: Point.start(settings), spread: Spread.new() }
+  evidence = Evidence.new(settings.map(setting => setting.name))
+  Search { settings, goal, options, point: Point.start(settings), spread: Spread.new(), evidence }
 }
 
 pub fn Search.current(self) -> Values {
@@ -159,12 +162,14 @@ fn Search.propose(edit self, pairs: [Scored]) -> Outcome {
 
   @rounds += 1
 
-  // The nudges mustn't shrink on a plateau, where they're already too small to show anything.
-  if nudges.all(nudge => nudge.difference == 0.0) { return :stayed }
+  // There's no typical gap while every pair has tied, but then any unit gives slopes of 0.
+  round = Round.of(nudges, @point.widths(@settings, @reach()), @spread.typical_gap() else 1.0)
+  @evidence.add(round)
 
-  typical_gap = @spread.typical_gap() else panic("a pair that didn't tie has left a gap")
+  // The nudges mustn't shrink on a plateau, where they're already too small to show anything.
+  if round.squares == 0.0 { return :stayed }
+
   noise = @spread.noise() else panic("the first round has repeats")
-  round = Round.of(nudges, @point.widths(@settings, @reach()), typical_gap)
   size = if @goal == :maximize { @step_size() } else { -@step_size() }
   move = @point.moved(@settings, round.steps(size, noise))
   @age += 1

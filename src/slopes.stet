@@ -16,14 +16,17 @@ pub data Round {
   widths: List<F64>,
   // For each setting, the scores with it nudged up minus those with it nudged down.
   rises: List<F64>,
+  // The sum of the squares of the pairs' gaps.
+  squares: F64,
 } where rises.size == widths.size
 
 pub fn Round.of(nudges: [Nudge], take widths: List<F64>, typical_gap: F64) -> Round {
   claim result.widths.size == old widths.size
 
-  var rises = List.filled(widths.size, 0.0)
+  var rises = List.filled(widths.size, 0.0), squares = 0.0
   for nudge in nudges {
     gap = (nudge.difference / typical_gap).clamp(-largest_gap, largest_gap)
+    squares += gap * gap
     for i, width in widths {
       // A setting that was the same in both trials had no part in their difference.
       if width > 0.0 {
@@ -32,7 +35,13 @@ pub fn Round.of(nudges: [Nudge], take widths: List<F64>, typical_gap: F64) -> Ro
     }
   }
 
-  Round { pairs: nudges.size, typical_gap, widths, rises }
+  Round { pairs: nudges.size, typical_gap, widths, rises, squares }
+}
+
+// Returns the average of the pairs' slopes for one setting, in score per whole range.
+pub fn Round.slope(self, index: Int) -> F64 {
+  if @widths[index] <= 0.0 { return 0.0 }
+  saturated(@rises[index] / F64(@pairs) / @widths[index] * @typical_gap)
 }
 
 // Returns a step uphill for each setting, as a fraction of its range. If every pair favors one side
@@ -49,4 +58,6 @@ pub fn Round.steps(self, size: F64, noise: F64) -> List<F64> {
 // nothing once it's capped as an outlier.
 pub fn difference(first: F64, second: F64) -> F64 { saturated(first - second) }
 
-fn saturated(number: F64) -> F64 { number.clamp(-F64.max_value(), F64.max_value()) }
+// Callers may score a crash as the largest float. An infinity would go on to turn averages into
+// NaN.
+pub fn saturated(number: F64) -> F64 { number.clamp(-F64.max_value(), F64.max_value()) }

@@ -1,0 +1,40 @@
+import ./slopes { Nudge }
+
+// A round of two pairs, in which the score changes by `rise` across half of b's range.
+fn round_where_b_gives(rise: F64) -> Round {
+  nudges = [
+    Nudge { signs: [true, true], difference: rise },
+    Nudge { signs: [true, false], difference: -rise },
+  ]
+
+  Round.of(nudges, [0.5, 0.5], 4.0)
+}
+
+fn evidence_from(rises: [F64]) -> Evidence {
+  var evidence = Evidence.new(["a", "b"])
+  for rise in rises { evidence.add(round_where_b_gives(rise)) }
+  evidence
+}
+
+test "nothing matters before there's evidence" {
+  expect evidence_from([]).ranked() == [
+    Influence { name: "a", slope: 0.0, p_value: 1.0, matters: false },
+    Influence { name: "b", slope: 0.0, p_value: 1.0, matters: false },
+  ]
+
+  expect not evidence_from([4.0]).ranked()[0].matters
+}
+
+test "a setting that keeps changing the score comes first, with its slope" {
+  [b, a] = evidence_from(List.filled(15, -4.0)).ranked() else panic("there are two settings")
+  expect b.name == "b" and b.matters and b.slope.is_near(-8.0, 1e-9)
+
+  // Thirty pairs agree, which gives evidence of exp(30² / 80) / √4.
+  expect b.p_value.is_near(2.0 * (-11.25).exp(), 1e-12)
+  expect a == Influence { name: "a", slope: 0.0, p_value: 1.0, matters: false }
+}
+
+test "a setting still matters after its slope has been tuned away" {
+  b = evidence_from(List.filled(15, 4.0) + List.filled(15, -4.0)).ranked()[0]
+  expect b.name == "b" and b.matters and b.slope.is_near(0.0, 1e-9)
+}
