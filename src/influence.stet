@@ -11,7 +11,7 @@ const significance = 0.05
 
 // The mixture's width, in squared typical gaps. It's most sensitive after several times this many
 // pairs.
-const prior_squares = 10.0
+const prior_squares = 5.0
 
 pub data Influence {
   name: Text,

@@ -29,8 +29,8 @@ test "a setting that keeps changing the score comes first, with its slope" {
   [b, a] = evidence_from(List.filled(15, -4.0)).ranked() else panic("there are two settings")
   expect b.name == "b" and b.matters and b.slope.is_near(-8.0, 1e-9)
 
-  // Thirty pairs agree, which gives evidence of exp(30² / 80) / √4.
-  expect b.p_value.is_near(2.0 * (-11.25).exp(), 1e-12)
+  // Thirty pairs agree, which gives evidence of exp(30² / 70) / √7.
+  expect b.p_value.is_near(7.0.sqrt() * (-900.0 / 70.0).exp(), 1e-12)
   expect a == Influence { name: "a", slope: 0.0, p_value: 1.0, matters: false }
 }
 

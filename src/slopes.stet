@@ -46,7 +46,7 @@ pub fn Round.slope(self, index: Int) -> F64 {
 
 // Returns a step uphill for each setting, as a fraction of its range. If every pair favors one side
 // by the typical gap and there's no noise, the step is `size` nudges. Noise makes it shorter, down
-// to half of that when it explains the whole gap.
+// to half of that when it's as large as the gap.
 pub fn Round.steps(self, size: F64, noise: F64) -> List<F64> {
   claim result.size == @widths.size
 

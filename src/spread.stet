@@ -1,4 +1,4 @@
-// How far apart the two scores of a pair typically fall. Medians are used throughout, so that the
+// How far apart the two scores of a pair typically fall. Quartiles are used throughout, so that the
 // score of a crashed trial doesn't set the scale for all the others.
 
 // Only this many of the latest gaps count, since gaps change as the settings improve.
@@ -20,16 +20,18 @@ pub fn Spread.add_repeat(edit self, difference: F64) {
   remember(edit @repeat_gaps, difference.abs(), repeat_memory)
 }
 
-// The typical gap between opposite nudges, which is above 0. It's none while every pair has tied.
-pub fn Spread.typical_gap(self) -> F64? { median(@nudge_gaps) }
+// The upper quartile of the gaps between opposite nudges, which is above 0. It's none while every
+// pair has tied. The median wouldn't do: two strong settings cancel in half of all pairs, and the
+// other half would then look like outliers.
+pub fn Spread.typical_gap(self) -> F64? { quartile(@nudge_gaps, 3) }
 
-// The typical gap between two scores of the same settings.
+// The median gap between two scores of the same settings.
 pub fn Spread.noise(self) -> F64? {
-  measured = try median(@repeat_gaps)
+  measured = try quartile(@repeat_gaps, 2)
 
   // Nudges are just as noisy and are run more often, so they're the first to show that it has
   // fallen.
-  min(measured, @typical_gap() else measured)
+  min(measured, quartile(@nudge_gaps, 2) else measured)
 }
 
 fn remember(edit gaps: List<F64>, gap: F64, limit: Int) {
@@ -37,8 +39,8 @@ fn remember(edit gaps: List<F64>, gap: F64, limit: Int) {
   if gaps.size > limit { _ = gaps.remove(0) }
 }
 
-// Of two middle values this takes the lower, since an average would let an outlier in.
-fn median(gaps: [F64]) -> F64? {
+// Between two gaps this takes the lower, since an average would let an outlier in.
+fn quartile(gaps: [F64], quarters: Int) -> F64? {
   if gaps.is_empty() { return none }
-  gaps.sorted_by(gap => gap)[(gaps.size - 1) / 2]
+  gaps.sorted_by(gap => gap)[(gaps.size - 1) * quarters / 4]
 }

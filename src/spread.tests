@@ -13,6 +13,10 @@ test "the typical gap ignores direction, ties and outliers" {
   expect spread_of([0.0], []).typical_gap() is none
 }
 
+test "pairs in which two settings cancel don't set the typical gap" {
+  expect spread_of([0.1, 5.9, -0.1, 0.1, -5.9], []).typical_gap() == 5.9
+}
+
 test "noise comes from repeats, where a tie does count" {
   expect spread_of([], [1.0, -2.0, 1e300]).noise() == 2.0
   expect spread_of([5.0], [0.0, 0.0, 1.0]).noise() == 0.0
@@ -24,7 +28,7 @@ test "noise is never put above the gap between nudges" {
 
 test "old gaps are forgotten" {
   spread = spread_of(
-    List.filled(100, 9.0) + List.filled(16, 2.0),
+    List.filled(100, 9.0) + List.filled(24, 2.0),
     List.filled(100, 9.0) + List.filled(5, 1.0),
   )
   expect spread.typical_gap() == 2.0 and spread.noise() == 1.0
