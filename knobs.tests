@@ -154,3 +154,14 @@ test "a step too small to change a whole setting needs no confirmation, and isn'
   expect tuner.score(tuner.calibrate(), 2.0, 1.0) == :stayed
   expect tuner.score(tuner.calibrate(), 2.0, 1.0) == :moved and tuner.current().whole("on") == 1
 }
+
+test "refusals say what was wrong" {
+  expect "{WrongSignCount { expected: 3, found: 2 }}"
+    == "expected 3 signs, one for each setting, but got 2"
+  expect "{ReportError.unknown_pair(7)}" == "pair 7 was never handed out"
+  expect "{ReportError.not_awaited(7)}" == "pair 7 isn't waiting for that score"
+  expect "{ReportError.score_not_finite(7)}" == "a score for pair 7 isn't finite"
+  expect "{LookupError.unknown("x")}" == "no setting is named x"
+  expect "{LookupError.not_real("x")}" == "the setting x is whole, and was read as real"
+  expect "{LookupError.not_whole("x")}" == "the setting x is real, and was read as whole"
+}

@@ -1,0 +1,140 @@
+// Calls the tuner as a careless pool of workers would, and checks the rules from the outside.
+
+import knobs { Goal, Influence, Options, Outcome, Setting, Side, Tuner, Values }
+import random
+
+fn awkward_settings() -> List<Setting> {
+  [
+    Setting.real("plain", 0.1, 0.7, 0.7),
+    Setting.real("log", 1e-300, 1e300, 0.3, :log, nudge: 1.0),
+    Setting.real("widest", -F64.max_value(), F64.max_value(), 1.0),
+    Setting.real("tiny", 0.0, 5e-324, 0.0),
+    Setting.real("pinned", 0.3, 0.3, 0.3),
+    Setting.whole("flag", 0, 1, 1),
+    Setting.whole("negative", -7, -2, -7),
+    Setting.whole("all", Int.min_value(), Int.max_value(), Int.max_value() - 1),
+    Setting.whole("size", 1, Int.max_value(), 3, :log),
+  ]
+}
+
+fn expect_in_bounds(values: Values, settings: [Setting]) {
+  for setting in settings {
+    match setting.range {
+      :real(low, high) => expect low <= values.real(setting.name) <= high
+      :whole(low, high) => expect low <= values.whole(setting.name) <= high
+    }
+  }
+}
+
+const odd_scores: List<F64> = [
+  0.0,
+  5e-324,
+  1e300,
+  F64.max_value(),
+  -F64.max_value(),
+  F64.infinity(),
+  F64.nan(),
+]
+
+// What a caller can tell about the settings.
+data View { current: Values, confirmed: Values, influences: List<Influence> }
+
+fn view(tuner: Tuner) -> View {
+  View { current: tuner.current(), confirmed: tuner.confirmed(), influences: tuner.influences() }
+}
+
+type Percent = Int where 0 <= it <= 100
+
+test "the rules hold through late, repeated, lost and absurd scores" (
+  seed: u32,
+  goal: Goal,
+  odd: Percent,
+) {
+  settings = awkward_settings()
+  var tuner = Tuner.new(settings, goal, Options { pairs_per_move: 2 }), rng = random.new(seed)
+  var owed = Set<(Int, Side)>(), last_id = 0, before_move = tuner.current()
+  for _ in 0..600 {
+    before = view(tuner)
+
+    // Half the calls are for a pair that's owed, and the rest for any id near the latest.
+    id = if rng.chance(0.5) and rng.choice(owed.keys()) is some(trial) {
+      trial.0
+    } else {
+      last_id + 1 - rng.below(8)
+    }
+
+    var outcome = Outcome.recorded
+    match rng.below(20) {
+      0..=4 => if tuner.next_pair(settings.map(_ => rng.chance(0.5))) is some(pair) {
+        expect pair.id > last_id
+        last_id = pair.id
+        expect_in_bounds(pair.first, settings)
+        expect_in_bounds(pair.second, settings)
+        for side in Side.all { _ = owed.add((pair.id, side)) }
+      } else {
+        expect owed.size > 0
+      }
+      5 => if owed.has((id, :first)) or owed.has((id, :second)) {
+        tuner.abandon(id)
+        owed.retain(trial => trial.0 != id)
+      } else {
+        expect tuner.abandon(id) fails _
+      }
+      else => {
+        side = Side.all[rng.below(2)]
+        score = if rng.below(100) < odd {
+          odd_scores[rng.below(odd_scores.size)]
+        } else {
+          rng.normal()
+        }
+
+        if owed.has((id, side)) and score.is_finite() {
+          outcome = tuner.report(id, side, score)
+          _ = owed.swap_remove((id, side))
+        } else {
+          expect tuner.report(id, side, score) fails _
+        }
+      }
+    }
+
+    if outcome == :recorded { expect view(tuner) == before } else { expect owed.size == 0 }
+    if outcome == :moved { before_move = before.current }
+    if outcome == :undone { expect tuner.current() == before_move }
+    if outcome != :kept { expect tuner.confirmed() == before.confirmed }
+
+    expect tuner.pending() == Set.of(owed.map(trial => trial.0)).keys().sorted()
+    expect_in_bounds(tuner.current(), settings)
+    expect tuner.influences().all(found => found.slope.is_finite() and 0.0 <= found.p_value <= 1.0)
+  }
+}
+
+// Hands out each whole round at once, and reports its scores in an order that the seed chooses.
+fn run_in_parallel(order_seed: Int) -> View {
+  settings = awkward_settings()
+  var tuner = Tuner.new(settings, :maximize), rng = random.new(1), order = random.new(order_seed)
+  for _ in 0..30 {
+    var scores = List<(Int, Side, F64)>()
+    while tuner.next_pair(settings.map(_ => rng.chance(0.5))) is some(pair) {
+      scores.push((pair.id, :first, pair.first.real("plain") + rng.normal()))
+      scores.push((pair.id, :second, pair.second.real("plain") + rng.normal()))
+    }
+
+    order.shuffle(edit scores)
+    for (id, side, score) in scores { _ = tuner.report(id, side, score) }
+  }
+
+  view(tuner)
+}
+
+test "the order in which workers finish makes no difference" {
+  expect run_in_parallel(each(1..5)) == run_in_parallel(0)
+}
+
+test "a tuner with no settings stays put" {
+  var tuner = Tuner.new([], :minimize)
+  for _ in 0..40 {
+    pair = tuner.next_pair([]) else panic("no score is owed")
+    _ = tuner.report(pair.id, :first, 1.0)
+    expect tuner.report(pair.id, :second, 2.0) is :recorded | :stayed
+  }
+}
