@@ -47,6 +47,10 @@ WrongSignCount is Shown {
 }
 
 pub type Tuner { search: Search, ledger: Ledger }
+  // It's never stuck: there's room for another pair, or a score is still to come.
+  claim @search.has_room(@ledger.slots.size) or not @ledger.is_scored()
+  claim @ledger.slots.size == 0 or @search.has_room(@ledger.slots.size - 1)
+
   // Nothing but a score changes the settings, or anything else that has been learned.
   claim every method except [report] { identical(@search, old @search) }
   claim every method { identical(@search.settings, old @search.settings) }
@@ -78,6 +82,18 @@ pub fn Tuner.next_pair(edit self, signs: [Bool]) -> Pair? fails WrongSignCount {
 
   claim if succeeds and result is some(pair) {
     pair.id == old @ledger.next_id and @awaits(pair.id, :first) and @awaits(pair.id, :second)
+  }
+
+  claim if succeeds and result is none {
+    any id: Int, side: Side { @awaits(id, side) }
+  }
+
+  // A move is followed by its confirmation, which sets it against the settings from before it.
+  claim if succeeds and result is some(pair) {
+    (pair.purpose == :confirm) == (@search.move is not none)
+      and if pair.purpose == :confirm {
+        identical(pair.first, @current()) and identical(pair.second, @confirmed())
+      }
   }
 
   expected = @search.settings.size
@@ -123,6 +139,25 @@ pub fn Tuner.report(edit self, id: Int, side: Side, score: F64) -> Outcome fails
         identical(@current(), (old self).confirmed()) and identical(@confirmed(), @current())
     }
   }
+
+  // The second score of a confirmation settles it, and undoes the move if it lost by too much.
+  claim if succeeds and old @search.move is not none and (old self).noise() is some(noise) {
+    if (old @ledger).slots.get(id) is some(slot)
+        and (slot.first else slot.second) is some(earlier) {
+      moved = if side == :first { score } else { earlier }
+      previous = if side == :first { earlier } else { score }
+      allowance = @search.options.tolerance * noise
+      result
+        == if search.loses_by_over(@search.goal, moved, previous, allowance) {
+          :undone
+        } else {
+          :kept
+        }
+    }
+  }
+
+  claim if succeeds and result is :kept | :undone { old @search.move is not none }
+  claim if succeeds and result != :recorded { (result == :moved) == (@search.move is not none) }
 
   @ledger.record(id, side, score)
   if @search.has_room(@ledger.slots.size) or not @ledger.is_scored() { return :recorded }

@@ -92,6 +92,7 @@ pub fn Ledger.record(edit self, id: Int, side: Side, score: F64) fails ReportErr
 pub fn Ledger.abandon(edit self, id: Int) fails ReportError {
   claim succeeds == ((old self).awaits(id, :first) or (old self).awaits(id, :second))
   claim if fails { identical(self, old self) } else { not @slots.has(id) }
+  claim if succeeds { @slots.size == old @slots.size - 1 }
 
   if not (@awaits(id, :first) or @awaits(id, :second)) { fail @refusal(id) }
 
@@ -104,6 +105,10 @@ pub fn Ledger.abandon(edit self, id: Int) fails ReportError {
 pub fn Ledger.take_all(edit self) -> List<Scored> {
   proved require @is_scored()
   claim result.size == old @slots.size and @slots.size == 0
+  claim every i, entry in (old @slots).entry_list() {
+    identical(entry.value.first, some(result[i].first))
+      and identical(entry.value.second, some(result[i].second))
+  }
 
   scored = @slots.map((_, slot) => {
     (some(first), some(second)) = (slot.first, slot.second) else panic("every pair is scored")

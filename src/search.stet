@@ -121,6 +121,12 @@ pub fn Search.trials(self, plan: Plan) -> (Values, Values) {
 
 // Acts on a finished round.
 pub fn Search.learn(edit self, pairs: [Scored]) -> Outcome {
+  claim if old @move is none { result is :stayed | :moved } else { result is :kept | :undone }
+  claim if old @move is not none and old @spread.noise() is some(noise) {
+    (result == :undone)
+      == loses_by_over(@goal, pairs[0].first, pairs[0].second, @options.tolerance * noise)
+  }
+
   if @move is none { return @propose(pairs) }
 
   [pair] = pairs else panic("a confirmation is one pair")
@@ -139,7 +145,18 @@ fn Search.judge(edit self, moved: F64, previous: F64) -> Outcome {
   :kept
 }
 
+// Whether a score is worse than another by more than a margin.
+pub spec fn loses_by_over(goal: Goal, score: F64, other: F64, margin: F64) -> Bool {
+  if goal == :maximize { other - margin > score } else { other + margin < score }
+}
+
 fn is_harmful(goal: Goal, moved: F64, previous: F64, allowance: F64) -> Bool {
+  // A move that scores no worse is never thrown away, and with no allowance, no worse one is kept.
+  spec is_worse = if goal == :minimize { moved > previous } else { moved < previous }
+
+  claim if allowance >= 0.0 and not is_worse { not result }
+  claim if allowance == 0.0 and is_worse { result }
+
   match goal {
     :minimize => moved > previous + allowance
     :maximize => moved < previous - allowance
