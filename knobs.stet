@@ -147,15 +147,12 @@ pub fn Tuner.report(edit self, id: Int, side: Side, score: F64) -> Outcome fails
       moved = if side == :first { score } else { earlier }
       previous = if side == :first { earlier } else { score }
       allowance = @search.options.tolerance * noise
-      result
-        == if search.loses_by_over(@search.goal, moved, previous, allowance) {
-          :undone
-        } else {
-          :kept
-        }
+      has_lost = search.loses_by_over(@search.goal, moved, previous, allowance)
+      result == if has_lost { :undone } else { :kept }
     }
   }
 
+  // Only a confirmation keeps or undoes a move, and every move waits for one.
   claim if succeeds and result is :kept | :undone { old @search.move is not none }
   claim if succeeds and result != :recorded { (result == :moved) == (@search.move is not none) }
 
@@ -196,7 +193,7 @@ pub fn Tuner.confirmed(self) -> Values {
 // How much each setting seems to affect the score, with the strongest evidence first.
 pub fn Tuner.influences(self) -> List<Influence> { @search.evidence.ranked() }
 
-// The typical gap between two scores of the same settings, or none before the first round ends.
+// The median gap between two scores of the same settings, or none before the first round ends.
 pub fn Tuner.noise(self) -> F64? { @search.spread.noise() }
 
 // What the option step_size has shrunk to.
