@@ -17,3 +17,18 @@
 5. A move that fails its confirmation leaves me with exactly the settings that I had before.
 6. A call that's refused changes nothing.
 7. The tuner never gets stuck: it either has a pair for me, or is waiting for a score that I owe.
+
+## Other rules that a user would notice
+- The first round has five repeats, and every fourth round after it has one. A repeat and a
+  confirmation ignore their signs, but still need the right number of them.
+- The noise is the median gap of the last 9 repeats, but never more than that of the last 32 nudges
+  that didn't tie. The typical gap is the upper quartile of those nudges.
+- After n moves, steps have shrunk by (1 + n/20)^0.602 and nudges by (1 + n/20)^0.101. A move that
+  was undone counts as four.
+- A round in which every pair ties moves nothing and shrinks nothing.
+- A nudge stops at a bound, so near one the two trials aren't equally far from the current value.
+- A whole setting is always tried at two different values, unless its bounds are equal. Steps too
+  small to change its value add up, and a move that changes no value needs no confirmation.
+- Equal bounds pin a setting. Two settings can't share a name.
+- A pair that has both scores can't be abandoned, and an abandoned pair's late score is refused.
+- A setting that has seemed to matter goes on doing so, even once its slope is gone.
