@@ -53,15 +53,31 @@ pub type Tuner { search: Search, ledger: Ledger }
 
   // Nothing but a score changes the settings, or anything else that has been learned.
   claim every method except [report] { identical(@search, old @search) }
-  claim every method { identical(@search.settings, old @search.settings) }
+  claim every method { @search.has_declarations_of(old @search) }
   claim every method { @ledger.reopens_nothing_since(old @ledger) }
 
 pub fn Tuner.new(settings: [Setting], goal: Goal, options: Options = Options {}) -> Tuner
     fails BadSetting {
+  claim succeeds == setting.have_distinct_names(settings)
   claim if succeeds { identical(result.search.settings, settings) }
+  claim if succeeds {
+    result.search.goal == goal and identical(result.search.options, options)
+  }
+
+  // A run begins at the declared starts, with no score owed.
+  claim if succeeds {
+    result.ledger.slots.size == 0
+      and identical(result.confirmed(), result.current())
+      and every i, entry in result.current().entries { identical(entry.value, settings[i].start) }
+  }
 
   var names = Set<Text>()
-  for declared in settings {
+  for at, declared in settings {
+    invariant setting.have_distinct_names(settings[..at])
+    invariant every name: Text {
+      names.has(name) == any i in 0..at { settings[i].name == name }
+    }
+
     if not names.add(declared.name) {
       fail BadSetting { name: declared.name, flaw: :duplicate_name }
     }

@@ -32,6 +32,8 @@ test "two settings can't share a name" {
   expect Tuner.new(twice, :minimize) fails BadSetting { name: "x", flaw: :duplicate_name }
 }
 
+expect Options {} == Options { pairs_per_move: 8, step_size: 1.0, tolerance: 2.0 }
+
 test "a pair needs one sign for each setting" {
   var tuner = one_knob()
   expect tuner.next_pair([]) fails WrongSignCount { expected: 1, found: 0 }

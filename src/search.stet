@@ -64,10 +64,17 @@ pub type Search {
 }
   claim @point.fits(@settings)
   claim if @move is some(move) { move.fits(@settings) }
-  claim every method { identical(@settings, old @settings) }
+  claim every method { @has_declarations_of(old self) }
+
+pub spec fn Search.has_declarations_of(self, other: Search) -> Bool {
+  identical(@settings, other.settings)
+    and @goal == other.goal
+    and identical(@options, other.options)
+}
 
 pub fn Search.new(settings: [Setting], goal: Goal, options: Options) -> Search {
-  claim identical(result.settings, settings)
+  claim identical(result.settings, settings) and result.goal == goal
+  claim identical(result.options, options)
 
   evidence = Evidence.new(settings.map(setting => setting.name))
   Search { settings, goal, options, point: Point.start(settings), spread: Spread.new(), evidence }

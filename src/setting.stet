@@ -54,11 +54,20 @@ pub fn Setting.real(
   scale: Scale = :linear,
   nudge: F64 = default_nudge,
 ) -> Setting fails BadSetting {
+  claim succeeds
+    == (low.is_finite()
+      and high.is_finite()
+      and low <= start <= high
+      and (scale == :linear or low > 0.0)
+      and 0.0 < nudge <= 1.0)
+
   claim if succeeds {
-    result.range == :real(low, high) and result.start == :real(start)
+    identical(result.range, :real(low, high)) and identical(result.start, :real(start))
   }
 
-  claim if succeeds { result.name == name }
+  claim if succeeds {
+    result.name == name and result.scale == scale and result.nudge == nudge
+  }
 
   if not (low.is_finite() and high.is_finite() and start.is_finite()) {
     fail BadSetting { name, flaw: :not_finite }
@@ -77,11 +86,14 @@ pub fn Setting.whole(
   scale: Scale = :linear,
   nudge: F64 = default_nudge,
 ) -> Setting fails BadSetting {
+  claim succeeds == (low <= start <= high and (scale == :linear or low > 0) and 0.0 < nudge <= 1.0)
   claim if succeeds {
     result.range == :whole(low, high) and result.start == :whole(start)
   }
 
-  claim if succeeds { result.name == name }
+  claim if succeeds {
+    result.name == name and result.scale == scale and result.nudge == nudge
+  }
 
   if flaw_in(low, high, start, 0, scale, nudge) is some(flaw) { fail BadSetting { name, flaw } }
   Setting { name, range: :whole(low, high), start: :whole(start), scale, nudge }
@@ -100,6 +112,12 @@ pub spec fn Setting.allows(self, value: Value) -> Bool {
   match @range {
     :real(low, high) => value is :real(number) and low <= number <= high
     :whole(low, high) => value is :whole(number) and low <= number <= high
+  }
+}
+
+pub spec fn have_distinct_names(settings: [Setting]) -> Bool {
+  every i in 0..settings.size {
+    every j in 0..i { settings[i].name != settings[j].name }
   }
 }
 

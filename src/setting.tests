@@ -70,3 +70,14 @@ test "equal bounds leave one value" {
   pinned = Setting.real("a", 0.3, 0.3, 0.3, each(Scale.all))
   expect pinned.value_at(0.4) == :real(0.3) and pinned.position_of(pinned.start) == 0.0
 }
+
+test "a declaration at the edge of what's allowed is accepted" {
+  nudge = each(5e-324, 1.0)
+  expect Setting.real("", 5e-324, 1.0, each(5e-324, 1.0), :log, nudge).nudge == nudge
+  expect Setting.whole("", 1, 9, each(1, 9), :log, nudge).nudge == nudge
+}
+
+test "by default the scale is linear, and the nudge is 0.15" {
+  setting = each(Setting.real("a", 1.0, 9.0, 5.0), Setting.whole("a", 1, 9, 5))
+  expect setting.scale == :linear and setting.nudge == 0.15
+}
