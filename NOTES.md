@@ -20,7 +20,8 @@
 
 ## Other rules that a user would notice
 - The first round has five repeats, and every fourth round after it has one. A repeat and a
-  confirmation ignore their signs, but still need the right number of them.
+  confirmation ignore their signs, but still need the right number of them. A confirmation doesn't
+  count as a round here.
 - The noise is the median gap of the last 9 repeats, but never more than that of the last 32 nudges
   that didn't tie. The typical gap is the upper quartile of those nudges.
 - After n moves, steps have shrunk by (1 + n/20)^0.602 and nudges by (1 + n/20)^0.101. A move that
