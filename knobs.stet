@@ -207,7 +207,11 @@ pub fn Tuner.confirmed(self) -> Values {
 }
 
 // How much each setting seems to affect the score, with the strongest evidence first.
-pub fn Tuner.influences(self) -> List<Influence> { @search.evidence.ranked() }
+pub fn Tuner.influences(self) -> List<Influence> {
+  claim every found in result { found.matters == (found.p_value <= 0.05) }
+
+  @search.evidence.ranked()
+}
 
 // The median gap between two scores of the same settings, or none before the first round ends.
 pub fn Tuner.noise(self) -> F64? { @search.spread.noise() }

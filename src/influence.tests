@@ -34,6 +34,14 @@ test "a setting that keeps changing the score comes first, with its slope" {
   expect a == Influence { name: "a", slope: 0.0, p_value: 1.0, matters: false }
 }
 
+test "a setting begins to matter when its p-value reaches 0.05" {
+  just_short = evidence_from(List.filled(5, 4.0) + [0.64]).ranked()[0]
+  expect just_short.p_value.is_near(0.0504, 1e-4) and not just_short.matters
+
+  just_enough = evidence_from(List.filled(5, 4.0) + [0.72]).ranked()[0]
+  expect just_enough.p_value.is_near(0.0493, 1e-4) and just_enough.matters
+}
+
 test "a setting still matters after its slope has been tuned away" {
   b = evidence_from(List.filled(15, 4.0) + List.filled(15, -4.0)).ranked()[0]
   expect b.name == "b" and b.matters and b.slope.is_near(0.0, 1e-9)
