@@ -1,0 +1,244 @@
+// Compares the tuner with a plain model of its rules, for real settings on a linear scale. The
+// model shares no code with the package. It keeps every pair, and works each figure out anew.
+
+import knobs { Goal, Options, Outcome, Pair, Purpose, Setting, Side, Tuner, Values }
+import random
+
+data Dial { name: Text, low: F64, high: F64, start: F64, nudge: F64 }
+
+const dials: List<Dial> = [
+  Dial { name: "a", low: 0.0, high: 1.0, start: 0.5, nudge: 0.15 },
+  Dial { name: "b", low: -30.0, high: 10.0, start: 9.0, nudge: 0.4 },
+  Dial { name: "c", low: 2.0, high: 7.0, start: 2.0, nudge: 0.02 },
+]
+
+// A pair, as the caller who ran it knows it.
+data Run { pair: Pair, signs: List<Bool>, first: F64, second: F64 }
+
+// A nudge's gap after it has been capped, and the typical gap that it was capped by.
+data Counted { run: Run, gap: F64, typical: F64 }
+
+data Model {
+  goal: Goal,
+  options: Options,
+  confirmed: List<F64>,
+  move: List<F64>? = none,
+  rounds: List<List<Counted>> = [],
+  repeat_gaps: List<F64> = [],
+  untied_gaps: List<F64> = [],
+  moves: Int = 0,
+}
+
+fn quantile(gaps: [F64], fraction: F64) -> F64? {
+  gaps.sorted_by(gap => gap).get((F64(gaps.size - 1) * fraction).floor().to_int_clamped(0, 99))
+}
+
+fn Model.noise(self) -> F64? {
+  repeats = try quantile(@repeat_gaps.last_items(9), 0.5)
+  min(repeats, quantile(@untied_gaps.last_items(32), 0.5) else repeats)
+}
+
+fn Model.shrinkage(self, power: F64) -> F64 { (1.0 + F64(@moves) / 20.0).pow(power) }
+fn Model.step_size(self) -> F64 { @options.step_size / @shrinkage(0.602) }
+fn Model.current(self) -> List<F64> { @move else @confirmed }
+
+fn Model.purposes(self) -> List<Purpose> {
+  if @move is not none { return [:confirm] }
+  repeats = if @rounds.size == 0 { 5 } else if @rounds.size % 4 == 0 { 1 } else { 0 }
+  List.filled(repeats, Purpose.repeat) + List.filled(@options.pairs_per_move, Purpose.nudge)
+}
+
+fn Model.trials(self, purpose: Purpose, signs: [Bool]) -> (List<F64>, List<F64>) {
+  match purpose {
+    :repeat => (@current(), @current())
+    :confirm => (@current(), @confirmed)
+    :nudge => (@nudged(signs), @nudged(signs.map(sign => not sign)))
+  }
+}
+
+fn Model.nudged(self, goes_up: [Bool]) -> List<F64> {
+  List.filled_by(dials.size, i => {
+    dial = dials[i]
+    nudge = dial.nudge * (dial.high - dial.low) / @shrinkage(0.101)
+    (@confirmed[i] + if goes_up[i] { nudge } else { -nudge }).clamp(dial.low, dial.high)
+  })
+}
+
+// How much higher a setting was in the first trial than in the second.
+fn Counted.lead(self, dial: Dial) -> F64 {
+  value_in(@run.pair.first, dial) - value_in(@run.pair.second, dial)
+}
+
+fn value_in(values: Values, dial: Dial) -> F64 {
+  values.real(dial.name) catch _ { panic("every dial has a value") }
+}
+
+fn total(nudges: [Counted], part: fn(Counted) -> F64) -> F64 {
+  var sum = 0.0
+  for nudge in nudges { sum += part(nudge) }
+  sum
+}
+
+fn Model.slope(self, dial: Dial) -> F64 {
+  nudges = @rounds.flat_map(round => round)
+  if nudges.is_empty() { return 0.0 }
+  total(nudges, nudge => nudge.gap / nudge.lead(dial)) * (dial.high - dial.low) / F64(nudges.size)
+}
+
+// The lowest that Robbins's p-value has been at the end of any round.
+fn Model.p_value(self, index: Int) -> F64 {
+  var lowest = 1.0, walk = 0.0, variance = 5.0
+  for round in @rounds {
+    walk += total(round, nudge => {
+      if nudge.run.signs[index] { nudge.gap / nudge.typical } else { -nudge.gap / nudge.typical }
+    })
+
+    variance += total(round, nudge => (nudge.gap / nudge.typical).powi(2))
+    lowest = min(lowest, (variance / 5.0).sqrt() * (-walk * walk / (2.0 * variance)).exp())
+  }
+
+  lowest
+}
+
+fn Model.finish_round(edit self, runs: [Run]) -> Outcome {
+  for run in runs {
+    gap = (run.first - run.second).abs()
+    if run.pair.purpose == :repeat { @repeat_gaps.push(gap) }
+    if run.pair.purpose == :nudge and gap > 0.0 { @untied_gaps.push(gap) }
+  }
+
+  typical = quantile(@untied_gaps.last_items(32), 0.75) else 1.0
+  nudges = runs.filter(run => run.pair.purpose == :nudge).map(run => Counted {
+    run,
+    gap: (run.first - run.second).clamp(-3.0 * typical, 3.0 * typical),
+    typical,
+  })
+
+  @rounds.push(nudges)
+  if nudges.all(nudge => nudge.gap == 0.0) { return :stayed }
+
+  noise = @noise() else panic("the first round has repeats")
+  direction = if @goal == :maximize { 1.0 } else { -1.0 }
+  moved = List.filled_by(dials.size, i => {
+    pull = total(nudges, nudge => nudge.gap * nudge.lead(dials[i]) / 2.0) / F64(nudges.size)
+    step = direction * @step_size() * pull / (typical + noise)
+    (@confirmed[i] + step).clamp(dials[i].low, dials[i].high)
+  })
+
+  @moves += 1
+  if are_near(moved, @confirmed, 1e-14) { return :stayed }
+  @move = moved
+  :moved
+}
+
+fn Model.finish_confirmation(edit self, run: Run) -> Outcome {
+  moved = @move.take() else panic("there's a move to confirm")
+  noise = @noise() else panic("the first round has repeats")
+  loss = if @goal == :maximize { run.second - run.first } else { run.first - run.second }
+  if loss > @options.tolerance * noise {
+    @moves += 3
+    return :undone
+  }
+
+  @confirmed = moved
+  :kept
+}
+
+fn are_near(found: [F64], wanted: [F64], tolerance: F64 = 1e-9) -> Bool {
+  every i in 0..wanted.size {
+    found[i].is_near(wanted[i], tolerance * (1.0 + wanted[i].abs()))
+  }
+}
+
+fn numbers(values: Values) -> List<F64> { dials.map(dial => value_in(values, dial)) }
+
+fn expect_agreement(tuner: Tuner, model: Model) {
+  expect are_near(numbers(tuner.current()), model.current())
+  expect are_near(numbers(tuner.confirmed()), model.confirmed)
+  expect tuner.noise() == model.noise()
+  expect tuner.step_size().is_near(model.step_size(), 1e-12)
+
+  influences = tuner.influences()
+  expect influences.size == dials.size
+  expect every i in 1..influences.size { influences[i - 1].p_value <= influences[i].p_value }
+  for i, dial in dials {
+    found = influences.first_where(found => found.name == dial.name) else panic("it's listed")
+    expect are_near([found.slope, found.p_value], [model.slope(dial), model.p_value(i)])
+    expect found.matters == (model.p_value(i) <= 0.05)
+  }
+}
+
+// Hands out a whole round and chooses its scores. Some pairs get one score and are then abandoned.
+fn hand_out(edit tuner: Tuner, model: Model, edit rng: random.Rng) -> List<Run> {
+  var runs = List<Run>()
+  loop {
+    signs = dials.map(_ => rng.chance(0.5))
+    pair = tuner.next_pair(signs) else return runs
+    (first, second) = model.trials(pair.purpose, signs)
+    expect are_near(numbers(pair.first), first) and are_near(numbers(pair.second), second)
+
+    // The first dial has an effect. Some pairs tie, and some have an outlier.
+    score = rng.normal()
+    effect = if pair.purpose == :nudge and signs[0] { 1.0 } else { 0.0 }
+    gap = if rng.chance(0.15) { 0.0 } else { effect + rng.normal() }
+    outlier = if rng.chance(0.05) { 100.0 * rng.normal() } else { 0.0 }
+    runs.push(Run { pair, signs, first: score + gap, second: score + outlier })
+
+    if rng.chance(0.1) {
+      lost = runs.remove(rng.below(runs.size))
+      expect tuner.report(lost.pair.id, Side.all[rng.below(2)], 1e6) == :recorded
+      tuner.abandon(lost.pair.id)
+    }
+  }
+}
+
+// Reports a round's scores in any order, and each a second time with another value.
+fn report_all(edit tuner: Tuner, runs: [Run], edit rng: random.Rng) -> Outcome {
+  var scores = List<(Int, Side, F64)>(), outcome = Outcome.recorded
+  for run in runs {
+    scores.push((run.pair.id, :first, run.first))
+    scores.push((run.pair.id, :second, run.second))
+  }
+
+  rng.shuffle(edit scores)
+  for (id, side, score) in scores {
+    expect outcome == :recorded
+    outcome = tuner.report(id, side, score)
+    expect tuner.report(id, side, 1e6) fails :not_awaited(_)
+  }
+
+  outcome
+}
+
+const option_sets: List<Options> = [
+  Options {},
+  Options { pairs_per_move: 1, step_size: 30.0, tolerance: 0.0 },
+  Options { pairs_per_move: 3, step_size: 0.2, tolerance: 0.7 },
+]
+
+test "the tuner agrees with a plain model, which counts each pair once" (seed: u32, goal: Goal) {
+  settings = dials.map(dial => {
+    Setting.real(dial.name, dial.low, dial.high, dial.start, nudge: dial.nudge)
+  })
+
+  for options in option_sets {
+    var tuner = Tuner.new(settings, goal, options), rng = random.new(seed)
+    var model = Model { goal, options, confirmed: dials.map(dial => dial.start) }
+
+    // This is long enough for the oldest repeats and nudges to be forgotten.
+    while model.rounds.size < 44 {
+      expect_agreement(tuner, model)
+      runs = hand_out(edit tuner, model, edit rng)
+      purposes = runs.map(run => run.pair.purpose)
+      expect purposes.sorted_by(purpose => Int(purpose)) == model.purposes()
+
+      wanted = if model.move is none {
+        model.finish_round(runs)
+      } else {
+        model.finish_confirmation(runs[0])
+      }
+
+      expect report_all(edit tuner, runs, edit rng) == wanted
+    }
+  }
+}
