@@ -32,7 +32,21 @@ pub fn Evidence.new(names: [Text]) -> Evidence {
   Evidence { tallies: names.map(name => Tally { name }) }
 }
 
+// Whether the totals are those from before, with this round's added once.
+pub spec fn Evidence.has_added(self, before: Evidence, round: Round) -> Bool {
+  @pairs == before.pairs + round.pairs
+    and identical(@squares, before.squares + round.squares)
+    and @tallies.size == before.tallies.size
+    and @tallies.size <= round.rises.size
+    and every i, tally in @tallies {
+      tally.name == before.tallies[i].name
+        and identical(tally.rise, before.tallies[i].rise + round.rises[i])
+    }
+}
+
 pub fn Evidence.add(edit self, round: Round) {
+  claim @has_added(old self, round)
+
   @pairs += round.pairs
   @squares += round.squares
   share = F64(round.pairs) / F64(@pairs)

@@ -20,14 +20,54 @@ pub data Round {
   squares: F64,
 } where rises.size == widths.size
 
+// Whether the round's totals have exactly one term for each of these nudges.
+pub spec fn Round.adds_up(self, nudges: [Nudge]) -> Bool {
+  @pairs == nudges.size
+    and identical(@squares, total_squares(nudges, @typical_gap))
+    and every i, rise in @rises {
+      identical(rise, if @widths[i] > 0.0 { total_rise(nudges, i, @typical_gap) } else { 0.0 })
+    }
+}
+
+spec fn total_squares(nudges: [Nudge], typical_gap: F64) -> F64 {
+  last = nudges.last() else return 0.0
+  gap = capped_gap(last, typical_gap)
+  total_squares(nudges[..nudges.size - 1], typical_gap) + gap * gap
+}
+
+spec fn total_rise(nudges: [Nudge], index: Int, typical_gap: F64) -> F64 {
+  last = nudges.last() else return 0.0
+  gap = capped_gap(last, typical_gap)
+  total_rise(nudges[..nudges.size - 1], index, typical_gap)
+    + if last.signs.get(index) == true { gap } else { -gap }
+}
+
+spec fn capped_gap(nudge: Nudge, typical_gap: F64) -> F64 {
+  (nudge.difference / typical_gap).clamp(-3.0, 3.0)
+}
+
 pub fn Round.of(nudges: [Nudge], take widths: List<F64>, typical_gap: F64) -> Round {
-  claim result.widths.size == old widths.size
+  claim identical(result.widths, old widths) and identical(result.typical_gap, typical_gap)
+  claim result.adds_up(nudges)
 
   var rises = List.filled(widths.size, 0.0), squares = 0.0
-  for nudge in nudges {
+  for at, nudge in nudges {
+    invariant identical(squares, total_squares(nudges[..at], typical_gap))
+    invariant every i, rise in rises {
+      identical(rise, if widths[i] > 0.0 { total_rise(nudges[..at], i, typical_gap) } else { 0.0 })
+    }
+
     gap = (nudge.difference / typical_gap).clamp(-largest_gap, largest_gap)
     squares += gap * gap
     for i, width in widths {
+      invariant every j, rise in rises {
+        done = if j < i { at + 1 } else { at }
+        identical(
+          rise,
+          if widths[j] > 0.0 { total_rise(nudges[..done], j, typical_gap) } else { 0.0 },
+        )
+      }
+
       // A setting that was the same in both trials had no part in their difference.
       if width > 0.0 {
         rises[i] += if nudge.signs[i] { gap } else { -gap }

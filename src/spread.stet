@@ -5,18 +5,37 @@
 const nudge_memory = 32
 const repeat_memory = 9
 
-pub type Spread { nudge_gaps: List<F64> = [], repeat_gaps: List<F64> = [] }
+pub type Spread {
+  pub readonly nudge_gaps: List<F64> = [],
+  pub readonly repeat_gaps: List<F64> = [],
+}
+  claim @nudge_gaps.size <= 32 and @repeat_gaps.size <= 9
+
+// The gaps with one more at the end, and no more than the latest `limit` of them.
+pub spec fn with_gap(gaps: [F64], difference: F64, limit: Size) -> [F64] {
+  all = gaps + [difference.abs()]
+  all[max(0, all.size - limit)..]
+}
 
 pub fn Spread.new() -> Spread { Spread {} }
 
 // Records the difference between the scores of two opposite nudges.
 pub fn Spread.add_nudge(edit self, difference: F64) {
+  claim identical(@repeat_gaps, old @repeat_gaps)
+  claim identical(
+    @nudge_gaps,
+    if difference == 0.0 { old @nudge_gaps } else { with_gap(old @nudge_gaps, difference, 32) },
+  )
+
   // Ties are left out, or a game that's mostly drawn would have a typical gap of 0.
   if difference != 0.0 { remember(edit @nudge_gaps, difference.abs(), nudge_memory) }
 }
 
 // Records the difference between two scores of the same settings.
 pub fn Spread.add_repeat(edit self, difference: F64) {
+  claim identical(@nudge_gaps, old @nudge_gaps)
+  claim identical(@repeat_gaps, with_gap(old @repeat_gaps, difference, 9))
+
   remember(edit @repeat_gaps, difference.abs(), repeat_memory)
 }
 
