@@ -91,13 +91,22 @@ pub fn Tuner.new(settings: [Setting], goal: Goal, options: Options = Options {})
 // trial nudges the setting up.
 pub fn Tuner.next_pair(edit self, signs: [Bool]) -> Pair? fails WrongSignCount {
   claim fails == (signs.size != @search.settings.size)
-  claim if fails { identical(self, old self) }
+  claim if fails or result is none { identical(self, old self) }
   claim if succeeds and result is some(pair) {
     pair.first.fit(@search.settings) and pair.second.fit(@search.settings)
   }
 
   claim if succeeds and result is some(pair) {
     pair.id == old @ledger.next_id and @awaits(pair.id, :first) and @awaits(pair.id, :second)
+  }
+
+  // The pair is filed under its purpose, with the caller's signs, and no other is touched.
+  claim if succeeds and result is some(pair) {
+    @ledger.changed_only(pair.id, old @ledger) and match @ledger.slots[pair.id].plan {
+      :repeat => pair.purpose == :repeat
+      :nudge(filed) => pair.purpose == :nudge and filed == signs
+      :confirm => pair.purpose == :confirm
+    }
   }
 
   claim if succeeds and result is none {
@@ -131,6 +140,8 @@ pub fn Tuner.next_pair(edit self, signs: [Bool]) -> Pair? fails WrongSignCount {
 pub fn Tuner.report(edit self, id: Int, side: Side, score: F64) -> Outcome fails ReportError {
   claim succeeds == ((old self).awaits(id, side) and score.is_finite())
   claim if fails { identical(self, old self) } else { not @awaits(id, side) }
+
+  claim if succeeds and result == :recorded { @ledger.has_recorded(id, side, score, old @ledger) }
 
   // While any other score is missing, nothing is learned.
   claim every other: Int, other_side: Side {
@@ -182,6 +193,7 @@ pub fn Tuner.report(edit self, id: Int, side: Side, score: F64) -> Outcome fails
 pub fn Tuner.abandon(edit self, id: Int) fails ReportError {
   claim succeeds == ((old self).awaits(id, :first) or (old self).awaits(id, :second))
   claim if fails { identical(self, old self) } else { not @ledger.slots.has(id) }
+  claim @ledger.changed_only(id, old @ledger)
 
   @ledger.abandon(id)
 }
@@ -190,7 +202,13 @@ pub fn Tuner.abandon(edit self, id: Int) fails ReportError {
 pub fn Tuner.awaits(self, id: Int, side: Side) -> Bool { @ledger.awaits(id, side) }
 
 // The ids of the pairs that still need a score, oldest first.
-pub fn Tuner.pending(self) -> List<Int> { @ledger.pending() }
+pub fn Tuner.pending(self) -> List<Int> {
+  claim every id: Int {
+    result.has(id) == (@awaits(id, :first) or @awaits(id, :second))
+  }
+
+  @ledger.pending()
+}
 
 // The latest settings, including a move that's still to be confirmed.
 pub fn Tuner.current(self) -> Values {

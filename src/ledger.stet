@@ -36,6 +36,25 @@ pub spec fn Ledger.reopens_nothing_since(self, before: Ledger) -> Bool {
   }
 }
 
+// Whether every pair but this one is as it was, with its signs and its scores.
+pub spec fn Ledger.changed_only(self, id: Int, before: Ledger) -> Bool {
+  every other: Int {
+    other == id or identical(@slots.get(other), before.slots.get(other))
+  }
+}
+
+// Whether one pair has gained this score, and the ledger is otherwise as it was.
+pub spec fn Ledger.has_recorded(self, id: Int, side: Side, score: F64, before: Ledger) -> Bool {
+  slot = before.slots.get(id) else return false
+  scored = if side == :first {
+    Slot { ..slot, first: score }
+  } else {
+    Slot { ..slot, second: score }
+  }
+
+  identical(@slots.get(id), some(scored)) and @changed_only(id, before)
+}
+
 pub fn Ledger.new() -> Ledger { Ledger { slots: Map(), next_id: 1 } }
 
 pub fn Slot.score(self, side: Side) -> F64? {
@@ -50,6 +69,10 @@ pub fn Ledger.awaits(self, id: Int, side: Side) -> Bool {
 
 // Returns the ids of the pairs that lack a score, oldest first.
 pub fn Ledger.pending(self) -> List<Int> {
+  claim every id: Int {
+    result.has(id) == (@awaits(id, :first) or @awaits(id, :second))
+  }
+
   @slots.filter_map((id, slot) => if slot.is_scored() { none } else { id })
 }
 
@@ -62,6 +85,8 @@ pub fn Ledger.is_scored(self) -> Bool {
 // Returns the new pair's id.
 pub fn Ledger.open(edit self, take plan: Plan) -> Int {
   claim result == old @next_id and @awaits(result, :first) and @awaits(result, :second)
+  claim identical(@slots.get(result), some(Slot { plan: old plan }))
+    and @changed_only(result, old self)
 
   id = @next_id
   @next_id += 1
@@ -72,7 +97,7 @@ pub fn Ledger.open(edit self, take plan: Plan) -> Int {
 pub fn Ledger.record(edit self, id: Int, side: Side, score: F64) fails ReportError {
   claim succeeds == ((old self).awaits(id, side) and score.is_finite())
   claim if fails { identical(self, old self) }
-  claim if succeeds { @slots.get(id) is some(slot) and slot.score(side) == score }
+  claim if succeeds { @has_recorded(id, side, score, old self) }
   claim every other: Int, other_side: Side {
     (other == id and other_side == side)
       or @awaits(other, other_side) == (old self).awaits(other, other_side)
@@ -92,7 +117,9 @@ pub fn Ledger.record(edit self, id: Int, side: Side, score: F64) fails ReportErr
 pub fn Ledger.abandon(edit self, id: Int) fails ReportError {
   claim succeeds == ((old self).awaits(id, :first) or (old self).awaits(id, :second))
   claim if fails { identical(self, old self) } else { not @slots.has(id) }
-  claim if succeeds { @slots.size == old @slots.size - 1 }
+  claim if succeeds {
+    @slots.size == old @slots.size - 1 and @changed_only(id, old self)
+  }
 
   if not (@awaits(id, :first) or @awaits(id, :second)) { fail @refusal(id) }
 
@@ -106,7 +133,8 @@ pub fn Ledger.take_all(edit self) -> List<Scored> {
   proved require @is_scored()
   claim result.size == old @slots.size and @slots.size == 0
   claim every i, entry in (old @slots).entry_list() {
-    identical(entry.value.first, some(result[i].first))
+    identical(entry.value.plan, result[i].plan)
+      and identical(entry.value.first, some(result[i].first))
       and identical(entry.value.second, some(result[i].second))
   }
 
