@@ -51,6 +51,9 @@ pub type Tuner { search: Search, ledger: Ledger }
   claim @search.has_room(@ledger.slots.size) or not @ledger.is_scored()
   claim @ledger.slots.size == 0 or @search.has_room(@ledger.slots.size - 1)
 
+  // It has never learned from more pairs than the caller was given and has finished.
+  claim @search.evidence.pairs + @ledger.slots.size < @ledger.next_id
+
   // Nothing but a score changes the settings, or anything else that has been learned.
   claim every method except [report] { identical(@search, old @search) }
   claim every method { @search.has_declarations_of(old @search) }
@@ -155,6 +158,16 @@ pub fn Tuner.report(edit self, id: Int, side: Side, score: F64) -> Outcome fails
     if result == :recorded { identical(@search, old @search) } else { @ledger.slots.size == 0 }
   }
 
+  // Each of those pairs counts exactly once, and a confirmation's scores count only in its verdict.
+  claim if succeeds and result is :stayed | :moved {
+    @search.has_counted((old @ledger).completed_by(score), old @search)
+  }
+
+  claim if succeeds and result is :kept | :undone {
+    identical(@search.spread, old @search.spread)
+      and identical(@search.evidence, old @search.evidence)
+  }
+
   // The settings from before a move are what an undo brings back, to the last bit.
   claim if succeeds {
     match result {
@@ -185,7 +198,9 @@ pub fn Tuner.report(edit self, id: Int, side: Side, score: F64) -> Outcome fails
 
   @ledger.record(id, side, score)
   if @search.has_room(@ledger.slots.size) or not @ledger.is_scored() { return :recorded }
-  @search.learn(@ledger.take_all())
+  pairs = @ledger.take_all()
+  prove identical(pairs, (old @ledger).completed_by(score))
+  @search.learn(pairs)
 }
 
 // Gives up on a pair whose scores won't both arrive. It has no effect on the settings, and

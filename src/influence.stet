@@ -26,7 +26,7 @@ pub data Influence {
 
 data Tally { name: Text, rise: F64 = 0.0, slope: F64 = 0.0, peak_log_evidence: F64 = 0.0 }
 
-pub type Evidence { tallies: List<Tally>, squares: F64 = 0.0, pairs: Size = 0 }
+pub type Evidence { tallies: List<Tally>, squares: F64 = 0.0, pub readonly pairs: Size = 0 }
 
 pub fn Evidence.new(names: [Text]) -> Evidence {
   Evidence { tallies: names.map(name => Tally { name }) }
@@ -34,13 +34,17 @@ pub fn Evidence.new(names: [Text]) -> Evidence {
 
 // Whether the totals are those from before, with this round's added once.
 pub spec fn Evidence.has_added(self, before: Evidence, round: Round) -> Bool {
+  share = F64(round.pairs) / F64(@pairs)
   @pairs == before.pairs + round.pairs
     and identical(@squares, before.squares + round.squares)
     and @tallies.size == before.tallies.size
     and @tallies.size <= round.rises.size
     and every i, tally in @tallies {
-      tally.name == before.tallies[i].name
-        and identical(tally.rise, before.tallies[i].rise + round.rises[i])
+      earlier = before.tallies[i]
+      average = earlier.slope * (1.0 - share) + round.slope(i) * share
+      tally.name == earlier.name
+        and identical(tally.rise, earlier.rise + round.rises[i])
+        and identical(tally.slope, slopes.saturated(average))
     }
 }
 

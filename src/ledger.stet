@@ -55,6 +55,14 @@ pub spec fn Ledger.has_recorded(self, id: Int, side: Side, score: F64, before: L
   identical(@slots.get(id), some(scored)) and @changed_only(id, before)
 }
 
+// The pairs in the order that they were handed out, with this score wherever one is missing.
+pub spec fn Ledger.completed_by(self, score: F64) -> [Scored] {
+  @slots.entry_list().map(entry => {
+    slot = entry.value
+    Scored { plan: slot.plan, first: slot.first else score, second: slot.second else score }
+  })
+}
+
 pub fn Ledger.new() -> Ledger { Ledger { slots: Map(), next_id: 1 } }
 
 pub fn Slot.score(self, side: Side) -> F64? {
@@ -98,6 +106,7 @@ pub fn Ledger.record(edit self, id: Int, side: Side, score: F64) fails ReportErr
   claim succeeds == ((old self).awaits(id, side) and score.is_finite())
   claim if fails { identical(self, old self) }
   claim if succeeds { @has_recorded(id, side, score, old self) }
+  claim identical(@completed_by(score), (old self).completed_by(score))
   claim every other: Int, other_side: Side {
     (other == id and other_side == side)
       or @awaits(other, other_side) == (old self).awaits(other, other_side)

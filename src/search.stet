@@ -126,12 +126,78 @@ pub fn Search.trials(self, plan: Plan) -> (Values, Values) {
   }
 }
 
+// Whether each of a round's pairs has counted exactly once since `before`: in the gaps, in the
+// evidence and in the step.
+pub spec fn Search.has_counted(self, pairs: [Scored], before: Search) -> Bool {
+  opaque
+
+  identical(@spread.nudge_gaps, nudge_gaps_after(pairs, before.spread.nudge_gaps))
+    and identical(@spread.repeat_gaps, repeat_gaps_after(pairs, before.spread.repeat_gaps))
+    and any round: Round {
+      round.adds_up(nudges_in(pairs))
+        and identical(round.widths, before.point.widths(before.settings, before.reach()))
+        and identical(round.typical_gap, @spread.typical_gap() else 1.0)
+        and @evidence.has_added(before.evidence, round)
+        and @has_stepped_by(round, before)
+    }
+}
+
+spec fn Search.has_stepped_by(self, round: Round, before: Search) -> Bool {
+  if round.squares == 0.0 { return @move is none and identical(@point, before.point) }
+
+  noise = @spread.noise() else return false
+  size = if before.goal == :maximize { before.step_size() } else { -before.step_size() }
+  round.widths.size == before.settings.size
+    and identical(@move else @point, before.point.moved(before.settings, round.steps(size, noise)))
+}
+
+spec fn nudges_in(pairs: [Scored]) -> [Nudge] {
+  last = pairs.last() else return []
+  earlier = nudges_in(pairs[..pairs.size - 1])
+  :nudge(signs) = last.plan else return earlier
+  earlier + [Nudge { signs, difference: lead(last) }]
+}
+
+spec fn nudge_gaps_after(pairs: [Scored], gaps: [F64]) -> [F64] {
+  last = pairs.last() else return gaps
+  earlier = nudge_gaps_after(pairs[..pairs.size - 1], gaps)
+  if last.plan is :nudge(_) and lead(last) != 0.0 {
+    spread.with_gap(earlier, lead(last), 32)
+  } else {
+    earlier
+  }
+}
+
+spec fn repeat_gaps_after(pairs: [Scored], gaps: [F64]) -> [F64] {
+  last = pairs.last() else return gaps
+  earlier = repeat_gaps_after(pairs[..pairs.size - 1], gaps)
+  if last.plan is :nudge(_) { earlier } else { spread.with_gap(earlier, lead(last), 9) }
+}
+
+spec fn lead(pair: Scored) -> F64 {
+  (pair.first - pair.second).clamp(-F64.max_value(), F64.max_value())
+}
+
 // Acts on a finished round.
 pub fn Search.learn(edit self, pairs: [Scored]) -> Outcome {
   claim if old @move is none { result is :stayed | :moved } else { result is :kept | :undone }
   claim if old @move is not none and old @spread.noise() is some(noise) {
     (result == :undone)
       == loses_by_over(@goal, pairs[0].first, pairs[0].second, @options.tolerance * noise)
+  }
+
+  claim (result == :moved) == (@move is not none)
+  claim match result {
+    :recorded => false
+    :stayed => @confirmed() == (old self).confirmed()
+    :moved | :undone => identical(@point, old @point)
+    :kept => identical(some(@point), old @move)
+  }
+
+  claim if old @move is none { @has_counted(pairs, old self) }
+  claim @evidence.pairs <= old @evidence.pairs + pairs.size
+  claim if old @move is not none {
+    identical(@spread, old @spread) and identical(@evidence, old @evidence)
   }
 
   if @move is none { return @propose(pairs) }
@@ -171,10 +237,26 @@ fn is_harmful(goal: Goal, moved: F64, previous: F64, allowance: F64) -> Bool {
 }
 
 fn Search.propose(edit self, pairs: [Scored]) -> Outcome {
+  proved require @move is none
   claim result is :stayed | :moved
+  claim if result == :moved {
+    @move is not none and identical(@point, old @point)
+  } else {
+    @move is none and @confirmed() == (old self).confirmed()
+  }
+
+  claim @has_counted(pairs, old self)
+  claim @evidence.pairs <= old @evidence.pairs + pairs.size
 
   var nudges = List<Nudge>()
-  for pair in pairs {
+  for at, pair in pairs {
+    invariant identical(nudges, nudges_in(pairs[..at]))
+    invariant identical(@spread.nudge_gaps, nudge_gaps_after(pairs[..at], old @spread.nudge_gaps))
+    invariant identical(
+      @spread.repeat_gaps,
+      repeat_gaps_after(pairs[..at], old @spread.repeat_gaps),
+    )
+
     difference = slopes.difference(pair.first, pair.second)
     if pair.plan is :nudge(signs) {
       @spread.add_nudge(difference)
