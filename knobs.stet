@@ -116,6 +116,15 @@ pub fn Tuner.next_pair(edit self, signs: [Bool]) -> Pair? fails WrongSignCount {
     any id: Int, side: Side { @awaits(id, side) }
   }
 
+  // A repeat runs the current settings twice, and a nudge tries a whole setting at two values.
+  claim if succeeds and result is some(pair) and pair.purpose == :repeat {
+    identical(pair.first, @current()) and identical(pair.second, @current())
+  }
+
+  claim if succeeds and result is some(pair) and pair.purpose == :nudge {
+    pair.first.vary_wholes(pair.second, @search.settings)
+  }
+
   // A move is followed by its confirmation, which sets it against the settings from before it.
   claim if succeeds and result is some(pair) {
     (pair.purpose == :confirm) == (@search.move is not none)

@@ -81,6 +81,7 @@ fn stepped(setting: Setting, place: Place, step: F64) -> Place {
 
 fn bracket(setting: Setting, place: Place, reach: F64) -> Bracket {
   claim setting.allows(result.lower) and setting.allows(result.upper)
+  claim if setting.is_free_whole() { result.lower != result.upper }
 
   nudge = setting.nudge * reach
   var lower = setting.value_at(place.position - nudge)

@@ -1,3 +1,5 @@
+import ./setting { Scale }
+
 // Returns the lower and the upper trial of a setting that has been moved by a step.
 fn trials(setting: Setting, step: F64 = 0.0) -> Text {
   settings = [setting]
@@ -47,4 +49,34 @@ test "a move stops at a bound, and comes straight back from it" {
 test "a setting that isn't moved keeps every digit" {
   settings = [Setting.real("a", 0.001, 7.0, 0.3, :log)]
   expect Point.start(settings).moved(settings, [0.0]).values(settings).real("a") == 0.3
+}
+
+// Every whole range within 1 to 12, from every start, after steps that end between two values.
+test "a whole setting's trials are on either side of its value" {
+  scale = each(Scale.all)
+  nudge = each(0.001, 0.15, 1.0)
+  step = each(-0.3, -0.04, 0.0, 0.04, 0.3)
+  for low in 1..12 {
+    for high in low + 1..=12 {
+      for start in low..=high {
+        settings = [Setting.whole("a", low, high, start, scale, nudge)]
+        point = Point.start(settings).moved(settings, [step])
+        lower = point.nudged(settings, 1.0, [true], false).whole("a")
+        upper = point.nudged(settings, 1.0, [true], true).whole("a")
+        expect lower <= point.values(settings).whole("a") <= upper
+        expect lower < upper and point.widths(settings, 1.0)[0] > 0.0
+      }
+    }
+  }
+}
+
+type Exponent = Int where -100 <= it <= 100
+
+test "on a log scale, the trials multiply and divide by one factor" (middle: Exponent, span: u8) {
+  start = 3.0.powi(middle)
+  factor = 1.01 + F64(span)
+  settings = [Setting.real("a", start / factor.powi(4), start * factor.powi(4), start, :log, 0.125)]
+  point = Point.start(settings)
+  expect (point.nudged(settings, 1.0, [true], true).real("a") / start).is_near(factor, 1e-9)
+  expect (start / point.nudged(settings, 1.0, [true], false).real("a")).is_near(factor, 1e-9)
 }

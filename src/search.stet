@@ -115,6 +115,7 @@ pub fn Search.plan(self, repeats: Int, signs: [Bool]) -> Plan {
 pub fn Search.trials(self, plan: Plan) -> (Values, Values) {
   proved require if plan is :nudge(signs) { signs.size == @settings.size }
   claim result.0.fit(@settings) and result.1.fit(@settings)
+  claim if plan is :nudge(_) { result.0.vary_wholes(result.1, @settings) }
 
   match plan {
     :repeat => (@current(), @current())

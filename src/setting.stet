@@ -115,6 +115,9 @@ pub spec fn Setting.allows(self, value: Value) -> Bool {
   }
 }
 
+// Whether it's a whole setting that its bounds don't pin.
+pub spec fn Setting.is_free_whole(self) -> Bool { @range is :whole(low, high) and low < high }
+
 pub spec fn have_distinct_names(settings: [Setting]) -> Bool {
   every i in 0..settings.size {
     every j in 0..i { settings[i].name != settings[j].name }

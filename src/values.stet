@@ -41,6 +41,15 @@ pub fn Values.whole(self, name: Str) -> Int fails LookupError {
   number
 }
 
+// Whether every whole setting that isn't pinned has a different value in each.
+pub spec fn Values.vary_wholes(self, other: Values, settings: [Setting]) -> Bool {
+  @entries.size == settings.size
+    and other.entries.size == settings.size
+    and every i, setting in settings {
+      if setting.is_free_whole() { @entries[i].value != other.entries[i].value }
+    }
+}
+
 // Whether each setting has a value under its name, of its kind and within its bounds.
 pub spec fn Values.fit(self, settings: [Setting]) -> Bool {
   @entries.size == settings.size and every i, entry in @entries {
