@@ -47,6 +47,8 @@ WrongSignCount is Shown {
 }
 
 pub type Tuner { search: Search, ledger: Ledger }
+  claim setting.have_distinct_names(@search.settings)
+
   // It's never stuck: there's room for another pair, or a score is still to come.
   claim @search.has_room(@ledger.slots.size) or not @ledger.is_scored()
   claim @ledger.slots.size == 0 or @search.has_room(@ledger.slots.size - 1)

@@ -56,3 +56,15 @@ pub spec fn Values.fit(self, settings: [Setting]) -> Bool {
     entry.name == settings[i].name and settings[i].allows(entry.value)
   }
 }
+
+// A caller reads values by name, so that has to find each setting's own value, and never fail.
+pub proof fn names_find_their_values(values: Values, settings: [Setting], index: Size) {
+  require values.fit(settings), setting.have_distinct_names(settings), index < settings.size
+
+  spec name = settings[index].name
+  claim identical(values.get(name), some(values.entries[index].value))
+  claim match values.entries[index].value {
+    :real(number) => identical(values.real(name), number)
+    :whole(number) => values.whole(name) == number
+  }
+}

@@ -11,3 +11,9 @@ test "a value is read by its name and its kind" {
   expect values.real("depth") fails :not_real("depth")
   expect values.whole("rate") fails :not_whole("rate")
 }
+
+test "a name has to match exactly" {
+  names = ["rate_2", "Rate", "rate ", "", "rate"]
+  values = Values { entries: List.filled_by(5, i => Entry { name: names[i], value: :whole(i) }) }
+  for i, name in names { expect values.whole(name) == i }
+}
