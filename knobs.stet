@@ -53,6 +53,9 @@ pub type Tuner { search: Search, ledger: Ledger }
   claim @search.has_room(@ledger.slots.size) or not @ledger.is_scored()
   claim @ledger.slots.size == 0 or @search.has_room(@ledger.slots.size - 1)
 
+  // Whatever is abandoned, a round never has more repeats or nudges than it should.
+  claim @search.has_place_for(@ledger)
+
   // It has never learned from more pairs than the caller was given and has finished.
   claim @search.evidence.pairs + @ledger.slots.size < @ledger.next_id
 
@@ -139,7 +142,7 @@ pub fn Tuner.next_pair(edit self, signs: [Bool]) -> Pair? fails WrongSignCount {
   if signs.size != expected { fail WrongSignCount { expected, found: signs.size } }
   if not @search.has_room(@ledger.slots.size) { return none }
 
-  plan = @search.plan(@ledger.slots.count((_, slot) => slot.plan is :repeat), signs)
+  plan = @search.plan(@ledger.repeats(), signs)
   (first, second) = @search.trials(plan)
   purpose: Purpose = match plan {
     :repeat => :repeat

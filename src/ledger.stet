@@ -75,6 +75,8 @@ pub fn Ledger.awaits(self, id: Int, side: Side) -> Bool {
   @slots.get(id) is some(slot) and slot.score(side) is none
 }
 
+pub fn Ledger.repeats(self) -> Int { @slots.count((_, slot) => slot.plan is :repeat) }
+
 // Returns the ids of the pairs that lack a score, oldest first.
 pub fn Ledger.pending(self) -> List<Int> {
   claim every id: Int {
@@ -96,6 +98,8 @@ pub fn Ledger.open(edit self, take plan: Plan) -> Int {
   claim identical(@slots.get(result), some(Slot { plan: old plan }))
     and @changed_only(result, old self)
 
+  claim @repeats() == (old self).repeats() + if old plan is :repeat { 1 } else { 0 }
+
   id = @next_id
   @next_id += 1
   @slots[id] = Slot { plan }
@@ -107,6 +111,7 @@ pub fn Ledger.record(edit self, id: Int, side: Side, score: F64) fails ReportErr
   claim if fails { identical(self, old self) }
   claim if succeeds { @has_recorded(id, side, score, old self) }
   claim identical(@completed_by(score), (old self).completed_by(score))
+  claim @repeats() == (old self).repeats()
   claim every other: Int, other_side: Side {
     (other == id and other_side == side)
       or @awaits(other, other_side) == (old self).awaits(other, other_side)
@@ -130,6 +135,10 @@ pub fn Ledger.abandon(edit self, id: Int) fails ReportError {
     @slots.size == old @slots.size - 1 and @changed_only(id, old self)
   }
 
+  claim if succeeds {
+    @repeats() == (old self).repeats() - if (old @slots)[id].plan is :repeat { 1 } else { 0 }
+  }
+
   if not (@awaits(id, :first) or @awaits(id, :second)) { fail @refusal(id) }
 
   // This keeps the others in order, which swap_remove wouldn't.
@@ -141,6 +150,7 @@ pub fn Ledger.abandon(edit self, id: Int) fails ReportError {
 pub fn Ledger.take_all(edit self) -> List<Scored> {
   proved require @is_scored()
   claim result.size == old @slots.size and @slots.size == 0
+  claim result.count(pair => pair.plan is :repeat) == (old self).repeats()
   claim every i, entry in (old @slots).entry_list() {
     identical(entry.value.plan, result[i].plan)
       and identical(entry.value.first, some(result[i].first))

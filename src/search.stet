@@ -2,7 +2,7 @@
 // rounds, in which every pair has both scores.
 
 import ./influence { Evidence }
-import ./ledger { Plan, Scored }
+import ./ledger { Ledger, Plan, Scored }
 import ./point { Point }
 import ./setting { Setting }
 import ./slopes { Nudge, Round }
@@ -64,6 +64,13 @@ pub type Search {
 }
   claim @point.fits(@settings)
   claim if @move is some(move) { move.fits(@settings) }
+
+  // Every round counts for just as many nudges as the options ask for.
+  claim @evidence.pairs == @rounds * @options.pairs_per_move
+
+  // The noise is known by the time that a move needs it.
+  claim if @rounds > 0 or @move is not none { @spread.repeat_gaps.size > 0 }
+
   claim every method { @has_declarations_of(old self) }
 
 pub spec fn Search.has_declarations_of(self, other: Search) -> Bool {
@@ -105,6 +112,33 @@ fn Search.repeats(self) -> Int {
 // Whether a round with this many pairs needs another.
 pub fn Search.has_room(self, pairs: Size) -> Bool {
   if @move is not none { pairs == 0 } else { pairs - @repeats() < @options.pairs_per_move }
+}
+
+// Whether the pairs that are out could all belong to the round or the confirmation that's under
+// way.
+pub spec fn Search.has_place_for(self, ledger: Ledger) -> Bool {
+  repeats = ledger.repeats()
+  (every _, slot in ledger.slots { @could_plan(slot.plan) })
+    and (@move is not none
+      or (repeats <= @repeats() and ledger.slots.size - repeats <= @options.pairs_per_move))
+}
+
+pub spec fn Search.is_full_round(self, pairs: [Scored]) -> Bool {
+  (every pair in pairs { @could_plan(pair.plan) })
+    and if @move is none {
+      pairs.count(pair => pair.plan is :repeat) == @repeats()
+        and pairs.size == @repeats() + @options.pairs_per_move
+    } else {
+      pairs.size == 1
+    }
+}
+
+spec fn Search.could_plan(self, plan: Plan) -> Bool {
+  match plan {
+    :repeat => @move is none
+    :nudge(signs) => @move is none and signs.size == @settings.size
+    :confirm => @move is not none
+  }
 }
 
 // Chooses the round's next pair, given how many repeats it has already.
@@ -181,6 +215,7 @@ spec fn lead(pair: Scored) -> F64 {
 
 // Acts on a finished round.
 pub fn Search.learn(edit self, pairs: [Scored]) -> Outcome {
+  proved require @is_full_round(pairs)
   claim if old @move is none { result is :stayed | :moved } else { result is :kept | :undone }
   claim if old @move is not none and old @spread.noise() is some(noise) {
     (result == :undone)
@@ -238,7 +273,7 @@ fn is_harmful(goal: Goal, moved: F64, previous: F64, allowance: F64) -> Bool {
 }
 
 fn Search.propose(edit self, pairs: [Scored]) -> Outcome {
-  proved require @move is none
+  proved require @move is none, @is_full_round(pairs)
   claim result is :stayed | :moved
   claim if result == :moved {
     @move is not none and identical(@point, old @point)
@@ -247,11 +282,13 @@ fn Search.propose(edit self, pairs: [Scored]) -> Outcome {
   }
 
   claim @has_counted(pairs, old self)
-  claim @evidence.pairs <= old @evidence.pairs + pairs.size
+  claim @evidence.pairs == old @evidence.pairs + @options.pairs_per_move
 
   var nudges = List<Nudge>()
   for at, pair in pairs {
     invariant identical(nudges, nudges_in(pairs[..at]))
+    invariant nudges.size + pairs[..at].count(done => done.plan is :repeat) == at
+    invariant @spread.repeat_gaps.size > 0 or (@rounds == 0 and nudges.size == at)
     invariant identical(@spread.nudge_gaps, nudge_gaps_after(pairs[..at], old @spread.nudge_gaps))
     invariant identical(
       @spread.repeat_gaps,
@@ -267,11 +304,10 @@ fn Search.propose(edit self, pairs: [Scored]) -> Outcome {
     }
   }
 
-  @rounds += 1
-
   // There's no typical gap while every pair has tied, but then any unit gives slopes of 0.
   round = Round.of(nudges, @point.widths(@settings, @reach()), @spread.typical_gap() else 1.0)
   @evidence.add(round)
+  @rounds += 1
 
   // The nudges mustn't shrink on a plateau, where they're already too small to show anything.
   if round.squares == 0.0 { return :stayed }
