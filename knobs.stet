@@ -66,6 +66,7 @@ pub type Tuner { search: Search, ledger: Ledger }
 
 pub fn Tuner.new(settings: [Setting], goal: Goal, options: Options = Options {}) -> Tuner
     fails BadSetting {
+  claim never panics
   claim succeeds == setting.have_distinct_names(settings)
   claim if succeeds { identical(result.search.settings, settings) }
   claim if succeeds {
@@ -98,6 +99,7 @@ pub fn Tuner.new(settings: [Setting], goal: Goal, options: Options = Options {})
 // for their scores. Pass a fresh, fair, random sign for each setting. Where it's true, the first
 // trial nudges the setting up.
 pub fn Tuner.next_pair(edit self, signs: [Bool]) -> Pair? fails WrongSignCount {
+  claim never panics except [ledger.out_of_ids]
   claim fails == (signs.size != @search.settings.size)
   claim if fails or result is none { identical(self, old self) }
   claim if succeeds and result is some(pair) {
@@ -155,6 +157,7 @@ pub fn Tuner.next_pair(edit self, signs: [Bool]) -> Pair? fails WrongSignCount {
 
 // Records one trial's score. Scores may arrive in any order, and the last of a round ends it.
 pub fn Tuner.report(edit self, id: Int, side: Side, score: F64) -> Outcome fails ReportError {
+  claim never panics
   claim succeeds == ((old self).awaits(id, side) and score.is_finite())
   claim if fails { identical(self, old self) } else { not @awaits(id, side) }
 
@@ -220,6 +223,7 @@ pub fn Tuner.report(edit self, id: Int, side: Side, score: F64) -> Outcome fails
 // Gives up on a pair whose scores won't both arrive. It has no effect on the settings, and
 // next_pair hands out another in its place.
 pub fn Tuner.abandon(edit self, id: Int) fails ReportError {
+  claim never panics
   claim succeeds == ((old self).awaits(id, :first) or (old self).awaits(id, :second))
   claim if fails { identical(self, old self) } else { not @ledger.slots.has(id) }
   claim @ledger.changed_only(id, old @ledger)
@@ -228,10 +232,15 @@ pub fn Tuner.abandon(edit self, id: Int) fails ReportError {
 }
 
 // Whether a trial has been handed out and still needs its score.
-pub fn Tuner.awaits(self, id: Int, side: Side) -> Bool { @ledger.awaits(id, side) }
+pub fn Tuner.awaits(self, id: Int, side: Side) -> Bool {
+  claim never panics
+
+  @ledger.awaits(id, side)
+}
 
 // The ids of the pairs that still need a score, oldest first.
 pub fn Tuner.pending(self) -> List<Int> {
+  claim never panics
   claim every id: Int {
     result.has(id) == (@awaits(id, :first) or @awaits(id, :second))
   }
@@ -241,6 +250,7 @@ pub fn Tuner.pending(self) -> List<Int> {
 
 // The latest settings, including a move that's still to be confirmed.
 pub fn Tuner.current(self) -> Values {
+  claim never panics
   claim result.fit(@search.settings)
 
   @search.current()
@@ -248,6 +258,7 @@ pub fn Tuner.current(self) -> Values {
 
 // The settings to put to use: the latest, leaving out a move that's still to be confirmed.
 pub fn Tuner.confirmed(self) -> Values {
+  claim never panics
   claim result.fit(@search.settings)
 
   @search.confirmed()
@@ -255,13 +266,22 @@ pub fn Tuner.confirmed(self) -> Values {
 
 // How much each setting seems to affect the score, with the strongest evidence first.
 pub fn Tuner.influences(self) -> List<Influence> {
+  claim never panics
   claim every found in result { found.matters == (found.p_value <= 0.05) }
 
   @search.evidence.ranked()
 }
 
 // The median gap between two scores of the same settings, or none before the first round ends.
-pub fn Tuner.noise(self) -> F64? { @search.spread.noise() }
+pub fn Tuner.noise(self) -> F64? {
+  claim never panics
+
+  @search.spread.noise()
+}
 
 // What the option step_size has shrunk to.
-pub fn Tuner.step_size(self) -> F64 { @search.step_size() }
+pub fn Tuner.step_size(self) -> F64 {
+  claim never panics
+
+  @search.step_size()
+}

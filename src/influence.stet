@@ -32,6 +32,8 @@ pub fn Evidence.new(names: [Text]) -> Evidence {
   Evidence { tallies: names.map(name => Tally { name }) }
 }
 
+pub spec fn Evidence.size(self) -> Int { @tallies.size }
+
 // Whether the totals are those from before, with this round's added once.
 pub spec fn Evidence.has_added(self, before: Evidence, round: Round) -> Bool {
   share = F64(round.pairs) / F64(@pairs)
@@ -49,6 +51,7 @@ pub spec fn Evidence.has_added(self, before: Evidence, round: Round) -> Bool {
 }
 
 pub fn Evidence.add(edit self, round: Round) {
+  proved require round.widths.size == @size()
   claim @has_added(old self, round)
 
   @pairs += round.pairs

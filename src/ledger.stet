@@ -24,7 +24,7 @@ pub type Plan = repeat | nudge(List<Bool>) | confirm
 pub data Slot { plan: Plan, first: F64? = none, second: F64? = none }
 pub data Scored { plan: Plan, first: F64, second: F64 }
 
-pub type Ledger { pub readonly slots: Map<Int, Slot>, pub readonly next_id: Int }
+pub type Ledger { pub readonly slots: Map<Int, Slot>, pub readonly next_id: Size }
   claim every id, _ in @slots { id < @next_id }
 
   // Once a score has arrived or been given up on, it's never awaited again.
@@ -101,10 +101,13 @@ pub fn Ledger.open(edit self, take plan: Plan) -> Int {
   claim @repeats() == (old self).repeats() + if old plan is :repeat { 1 } else { 0 }
 
   id = @next_id
-  @next_id += 1
+  @next_id = Size.of(id + 1) else out_of_ids()
   @slots[id] = Slot { plan }
   id
 }
+
+// Every other count in a tuner is limited by the number of pairs, so only this one can overflow.
+pub fn out_of_ids() -> never { panic("a tuner has handed out 2^56 pairs") }
 
 pub fn Ledger.record(edit self, id: Int, side: Side, score: F64) fails ReportError {
   claim succeeds == ((old self).awaits(id, side) and score.is_finite())

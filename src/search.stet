@@ -60,13 +60,16 @@ pub type Search {
   pub readonly evidence: Evidence,
   rounds: Size = 0,
   // Steps and nudges shrink as this grows.
-  age: Size = 0,
+  age: Int = 0,
 }
   claim @point.fits(@settings)
   claim if @move is some(move) { move.fits(@settings) }
 
   // Every round counts for just as many nudges as the options ask for.
   claim @evidence.pairs == @rounds * @options.pairs_per_move
+
+  claim 0 <= @age <= 4 * @rounds - if @move is none { 0 } else { 3 }
+  claim @evidence.size() == @settings.size
 
   // The noise is known by the time that a move needs it.
   claim if @rounds > 0 or @move is not none { @spread.repeat_gaps.size > 0 }
@@ -287,6 +290,7 @@ fn Search.propose(edit self, pairs: [Scored]) -> Outcome {
   var nudges = List<Nudge>()
   for at, pair in pairs {
     invariant identical(nudges, nudges_in(pairs[..at]))
+    invariant every nudge in nudges { nudge.signs.size == @settings.size }
     invariant nudges.size + pairs[..at].count(done => done.plan is :repeat) == at
     invariant @spread.repeat_gaps.size > 0 or (@rounds == 0 and nudges.size == at)
     invariant identical(@spread.nudge_gaps, nudge_gaps_after(pairs[..at], old @spread.nudge_gaps))

@@ -47,6 +47,7 @@ spec fn capped_gap(nudge: Nudge, typical_gap: F64) -> F64 {
 }
 
 pub fn Round.of(nudges: [Nudge], take widths: List<F64>, typical_gap: F64) -> Round {
+  proved require every nudge in nudges { nudge.signs.size == widths.size }
   claim identical(result.widths, old widths) and identical(result.typical_gap, typical_gap)
   claim result.adds_up(nudges)
 
