@@ -267,6 +267,7 @@ pub fn Tuner.confirmed(self) -> Values {
 // How much each setting seems to affect the score, with the strongest evidence first.
 pub fn Tuner.influences(self) -> List<Influence> {
   claim never panics
+  claim result.size == @search.settings.size
   claim every found in result { found.matters == (found.p_value <= 0.05) }
 
   @search.evidence.ranked()

@@ -71,6 +71,7 @@ fn log_evidence(rise: F64, squares: F64) -> F64 {
 
 // Lists every setting, with the strongest evidence first.
 pub fn Evidence.ranked(self) -> List<Influence> {
+  claim result.size == @size()
   claim every found in result { found.matters == (found.p_value <= 0.05) }
 
   @tallies.sorted_by(tally => -tally.peak_log_evidence).map(tally => {
