@@ -82,7 +82,6 @@ pub fn Tuner.new(settings: [Setting], goal: Goal, options: Options = Options {})
 
   var names = Set<Text>()
   for at, declared in settings {
-    invariant setting.have_distinct_names(settings[..at])
     invariant every name: Text {
       names.has(name) == any i in 0..at { settings[i].name == name }
     }

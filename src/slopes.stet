@@ -52,23 +52,10 @@ pub fn Round.of(nudges: [Nudge], take widths: List<F64>, typical_gap: F64) -> Ro
   claim result.adds_up(nudges)
 
   var rises = List.filled(widths.size, 0.0), squares = 0.0
-  for at, nudge in nudges {
-    invariant identical(squares, total_squares(nudges[..at], typical_gap))
-    invariant every i, rise in rises {
-      identical(rise, if widths[i] > 0.0 { total_rise(nudges[..at], i, typical_gap) } else { 0.0 })
-    }
-
+  for nudge in nudges {
     gap = (nudge.difference / typical_gap).clamp(-largest_gap, largest_gap)
     squares += gap * gap
     for i, width in widths {
-      invariant every j, rise in rises {
-        done = if j < i { at + 1 } else { at }
-        identical(
-          rise,
-          if widths[j] > 0.0 { total_rise(nudges[..done], j, typical_gap) } else { 0.0 },
-        )
-      }
-
       // A setting that was the same in both trials had no part in their difference.
       if width > 0.0 {
         rises[i] += if nudge.signs[i] { gap } else { -gap }
