@@ -23,9 +23,10 @@
   confirmation ignore their signs, but still need the right number of them. A confirmation doesn't
   count as a round here.
 - The noise is the median gap of the last 9 repeats, but never more than that of the last 32 nudges
-  that didn't tie. The typical gap is the upper quartile of those nudges.
+  that didn't tie. The typical gap is the upper quartile of those nudges. Where a median or a
+  quartile falls between two gaps, it's the lower one.
 - After n moves, steps have shrunk by (1 + n/20)^0.602 and nudges by (1 + n/20)^0.101. A move that
-  was undone counts as four.
+  was undone counts as four, and one that changed no value still counts as one.
 - A round in which every pair ties moves nothing and shrinks nothing.
 - A nudge stops at a bound, so near one the two trials aren't equally far from the current value.
 - A whole setting is always tried at two different values, unless its bounds are equal. Steps too

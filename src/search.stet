@@ -68,8 +68,10 @@ pub type Search {
   // Every round counts for just as many nudges as the options ask for.
   claim @evidence.pairs == @rounds * @options.pairs_per_move
 
-  claim 0 <= @age <= 4 * @rounds - if @move is none { 0 } else { 3 }
   claim @evidence.size() == @settings.size
+
+  // A round and its confirmation add at most 4 to the age, so it can't overflow.
+  claim 0 <= @age <= 4 * @rounds - if @move is none { 0 } else { 3 }
 
   // The noise is known by the time that a move needs it.
   claim if @rounds > 0 or @move is not none { @spread.repeat_gaps.size > 0 }
@@ -126,6 +128,7 @@ pub spec fn Search.has_place_for(self, ledger: Ledger) -> Bool {
       or (repeats <= @repeats() and ledger.slots.size - repeats <= @options.pairs_per_move))
 }
 
+// Whether these are just the pairs that the round or the confirmation needs.
 pub spec fn Search.is_full_round(self, pairs: [Scored]) -> Bool {
   (every pair in pairs { @could_plan(pair.plan) })
     and if @move is none {
@@ -180,6 +183,7 @@ pub spec fn Search.has_counted(self, pairs: [Scored], before: Search) -> Bool {
     }
 }
 
+// Whether the settings took one step by these totals, or none if the round showed no gap.
 spec fn Search.has_stepped_by(self, round: Round, before: Search) -> Bool {
   if round.squares == 0.0 { return @move is none and identical(@point, before.point) }
 
