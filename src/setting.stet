@@ -125,7 +125,7 @@ pub spec fn have_distinct_names(settings: [Setting]) -> Bool {
 }
 
 // Returns the nearest value that's allowed. A position beyond 0 or 1 gives that bound.
-pub fn Setting.value_at(self, position: F64) -> Value {
+internal fn Setting.value_at(self, position: F64) -> Value {
   claim @allows(result)
 
   match @range {
@@ -134,7 +134,7 @@ pub fn Setting.value_at(self, position: F64) -> Value {
   }
 }
 
-pub fn Setting.position_of(self, value: Value) -> F64 {
+internal fn Setting.position_of(self, value: Value) -> F64 {
   match (@range, value) {
     (:real(low, high), :real(number)) =>
       fraction(real_axis(low, @scale), real_axis(high, @scale), real_axis(number, @scale))

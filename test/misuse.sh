@@ -17,4 +17,4 @@ if stet check tmp/misuse.stet > tmp/misuse.log 2>&1; then
   exit 1
 fi
 
-grep 'position_of.*internal' tmp/misuse.log
+grep 'not-public.*position_of' tmp/misuse.log
