@@ -22,3 +22,17 @@ test "the smallest nudge and the largest step size still move a setting" {
   _ = play(edit tuner, [1.0, 3.0])
   expect tuner.current().real("x").is_near(1.776e-15, 1e-18)
 }
+
+// Gaps of 1 and 3 average two typical gaps, so the step is twice step_size, in half brackets.
+test "a move is as long as step_size says, whatever its size and the nudge's" {
+  nudge = each(5e-324, 1e-310, 1e-300, 1e-9, 0.15, 1.0)
+  step_size = each(1e-9, 1.0, 1e9, 1e290, F64.max_value() / 1.5, F64.max_value())
+  high = each(2.0, 1e30)
+  settings = [Setting.real("x", 0.0, high, 0.0, nudge: nudge)]
+  var tuner = Tuner.new(settings, :maximize, Options { pairs_per_move: 2, step_size })
+  _ = play(edit tuner, [1.0, 3.0])
+
+  // The bracket ends at the low bound, so it's one nudge wide.
+  wanted = min(step_size * nudge, 1.0)
+  expect (tuner.current().real("x") / high).is_near(wanted, 1e-9 * wanted + 1e-323)
+}
