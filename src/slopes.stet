@@ -79,7 +79,9 @@ pub fn Round.steps(self, size: F64, noise: F64) -> List<F64> {
   claim result.size == @widths.size
 
   gain = size / (1.0 + noise / @typical_gap)
-  List.filled_by(@widths.size, i => gain * (@rises[i] / F64(@pairs)) * (@widths[i] / 2.0))
+
+  // In this order only the last product can overflow, so an infinity is never multiplied by 0.
+  List.filled_by(@widths.size, i => gain / 2.0 * @widths[i] * (@rises[i] / F64(@pairs)))
 }
 
 // Subtracts two finite scores. A gap too large for a float becomes the largest float, which changes
