@@ -36,3 +36,14 @@ test "a move is as long as step_size says, whatever its size and the nudge's" {
   wanted = min(step_size * nudge, 1.0)
   expect (tuner.current().real("x") / high).is_near(wanted, 1e-9 * wanted + 1e-323)
 }
+
+test "a setting with no real bounds is tried on either side of its start" {
+  (setting, upper, lower) = each(
+    (Setting.whole("x", Int.min_value(), Int.max_value(), 100, nudge: 1e-18), "x=118", "x=82"),
+    (Setting.real("x", -1e18, 1e18, 5.0, nudge: 1e-18), "x=7", "x=3"),
+  )
+
+  var tuner = Tuner.new([setting], :maximize)
+  pair = play(edit tuner, [1.0])
+  expect "{pair.first}" == upper and "{pair.second}" == lower
+}
