@@ -69,7 +69,9 @@ pub fn Round.of(nudges: [Nudge], take widths: List<F64>, typical_gap: F64) -> Ro
 // Returns the average of the pairs' slopes for one setting, in score per whole range.
 pub fn Round.slope(self, index: Int) -> F64 {
   if @widths[index] <= 0.0 { return 0.0 }
-  saturated(@rises[index] / F64(@pairs) / @widths[index] * @typical_gap)
+
+  // Dividing by a tiny width any earlier could overflow, even where the slope itself is small.
+  saturated(@rises[index] / F64(@pairs) * @typical_gap / @widths[index])
 }
 
 // Returns a step uphill for each setting, as a fraction of its range. If every pair favors one side
