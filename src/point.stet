@@ -4,35 +4,29 @@ import ./setting { Setting, Value }
 import ./values { Entry, Values }
 
 // A whole setting's position can lie between two values, so that small steps add up.
-data Place { position: F64, value: Value }
-
-pub type Point { places: List<Place> }
+pub type Point { positions: List<F64> }
 
 // The two values that a pair tries for one setting. The width is the distance between their
 // positions, after any rounding and after a bound has cut the nudge short.
 data Bracket { lower: Value, upper: Value, width: F64 }
 
-pub spec fn Point.fits(self, settings: [Setting]) -> Bool {
-  @places.size == settings.size and every i, place in @places { settings[i].allows(place.value) }
-}
+pub spec fn Point.fits(self, settings: [Setting]) -> Bool { @positions.size == settings.size }
 
 pub fn Point.start(settings: [Setting]) -> Point {
   claim result.fits(settings)
 
-  places = settings.map(setting => Place {
-    position: setting.position_of(setting.start),
-    value: setting.start,
-  })
-
-  Point { places }
+  Point { positions: List.filled(settings.size, 0.0) }
 }
 
 pub fn Point.values(self, settings: [Setting]) -> Values {
   proved require @fits(settings)
   claim result.fit(settings)
 
-  entries =
-    List.filled_by(settings.size, i => Entry { name: settings[i].name, value: @places[i].value })
+  entries = List.filled_by(settings.size, i => Entry {
+    name: settings[i].name,
+    value: settings[i].value_at(@positions[i]),
+  })
+
   Values { entries }
 }
 
@@ -43,7 +37,7 @@ pub fn Point.nudged(self, settings: [Setting], reach: F64, signs: [Bool], up: Bo
   claim result.fit(settings)
 
   entries = List.filled_by(settings.size, i => {
-    around = bracket(settings[i], @places[i], reach)
+    around = bracket(settings[i], @positions[i], reach)
     Entry {
       name: settings[i].name,
       value: if signs[i] == up { around.upper } else { around.lower },
@@ -58,7 +52,7 @@ pub fn Point.widths(self, settings: [Setting], reach: F64) -> List<F64> {
   proved require @fits(settings)
   claim result.size == settings.size
 
-  List.filled_by(settings.size, i => bracket(settings[i], @places[i], reach).width)
+  List.filled_by(settings.size, i => bracket(settings[i], @positions[i], reach).width)
 }
 
 // Adds a step to each position, and stops at the bounds.
@@ -66,31 +60,22 @@ pub fn Point.moved(self, settings: [Setting], steps: [F64]) -> Point {
   proved require @fits(settings), steps.size == settings.size
   claim result.fits(settings)
 
-  Point { places: List.filled_by(settings.size, i => stepped(settings[i], @places[i], steps[i])) }
+  positions = List.filled_by(settings.size, i => settings[i].clamp(@positions[i] + steps[i]))
+  Point { positions }
 }
 
-fn stepped(setting: Setting, place: Place, step: F64) -> Place {
-  claim if setting.allows(place.value) { setting.allows(result.value) }
-
-  position = (place.position + step).clamp(0.0, 1.0)
-
-  // Working the value out again could change its last digits.
-  if position == place.position { return place }
-  Place { position, value: setting.value_at(position) }
-}
-
-fn bracket(setting: Setting, place: Place, reach: F64) -> Bracket {
+fn bracket(setting: Setting, position: F64, reach: F64) -> Bracket {
   claim setting.allows(result.lower) and setting.allows(result.upper)
   claim if setting.is_free_whole() { result.lower != result.upper }
 
   nudge = setting.nudge * reach
-  var lower = setting.value_at(place.position - nudge)
-  var upper = setting.value_at(place.position + nudge)
+  var lower = setting.value_at(position - nudge)
+  var upper = setting.value_at(position + nudge)
 
   // Both nudges may round to one whole number, and then the setting would never be tried. So use
   // the neighbor that the position leans toward as well.
   if setting.range is :whole(low, high) and lower is :whole(number) and lower == upper {
-    leans_up = place.position >= setting.position_of(lower)
+    leans_up = position >= setting.position_of(lower)
     if number < high and (leans_up or number == low) {
       upper = :whole(number + 1)
     } else if number > low {

@@ -1,5 +1,6 @@
-// A setting's declaration, and the mapping between its values and their positions. A position runs
-// from 0 at the low bound to 1 at the high one, so the tuner can treat all settings alike.
+// A setting's declaration, and the mapping between its values and their positions. A position is a
+// fraction of the range, so the tuner can treat all settings alike. It's measured from the start,
+// since a float is finest near 0, and so even a tiny nudge shows in the widest range.
 
 pub type Value = real(F64) | whole(Int)
 
@@ -124,70 +125,92 @@ pub spec fn have_distinct_names(settings: [Setting]) -> Bool {
   }
 }
 
-// Returns the nearest value that's allowed. A position beyond 0 or 1 gives that bound.
+// Returns the nearest value that's allowed. A position at or beyond a bound's gives that bound.
 internal fn Setting.value_at(self, position: F64) -> Value {
+  claim never panics
   claim @allows(result)
 
-  match @range {
-    :real(low, high) => :real(real_at(low, high, @scale, position))
-    :whole(low, high) => :whole(whole_at(low, high, @scale, position))
+  if position == 0.0 { return @start }
+
+  (lowest, highest) = @bounds()
+  if position <= @position_of(lowest) { return lowest }
+  if position >= @position_of(highest) { return highest }
+
+  distance = position * @distance(lowest, highest)
+  match (@range, @start) {
+    (:real(low, high), :real(start)) => :real(real_at(low, high, start, @scale, distance))
+    (:whole(low, high), :whole(start)) => :whole(whole_at(low, high, start, @scale, distance))
+    else => panic("a setting starts at a value of its own kind")
   }
 }
 
 internal fn Setting.position_of(self, value: Value) -> F64 {
-  match (@range, value) {
-    (:real(low, high), :real(number)) =>
-      fraction(real_axis(low, @scale), real_axis(high, @scale), real_axis(number, @scale))
-    (:whole(low, high), :whole(number)) => {
-      origin = origin_of(low, high)
-      fraction(
-        whole_axis(low, origin, @scale),
-        whole_axis(high, origin, @scale),
-        whole_axis(number, origin, @scale),
-      )
-    }
+  proved require @allows(value)
+  claim never panics
+
+  (lowest, highest) = @bounds()
+  span = @distance(lowest, highest)
+  if span > 0.0 { @distance(@start, value) / span } else { 0.0 }
+}
+
+// Returns the nearest position that's within the bounds.
+internal fn Setting.clamp(self, position: F64) -> F64 {
+  claim never panics
+
+  (lowest, highest) = @bounds()
+  position.clamp(@position_of(lowest), @position_of(highest))
+}
+
+fn Setting.bounds(self) -> (Value, Value) {
+  match @range {
+    :real(low, high) => (:real(low), :real(high))
+    :whole(low, high) => (:whole(low), :whole(high))
+  }
+}
+
+// How far one value is above another on the setting's scale. real_at and whole_at do the reverse.
+fn Setting.distance(self, from: Value, to: Value) -> F64 {
+  match (from, to) {
+    (:real(a), :real(b)) => real_distance(a, b, @scale)
+    (:whole(a), :whole(b)) => whole_distance(a, b, @scale)
     else => panic("a setting is only given values of its own kind")
   }
 }
 
-fn real_at(low: F64, high: F64, scale: Scale, position: F64) -> F64 {
-  if position <= 0.0 { return low }
-  if position >= 1.0 { return high }
+// A linear distance is counted in twos, since `to - from` can overflow.
+fn real_distance(from: F64, to: F64, scale: Scale) -> F64 {
+  if scale == :linear { return to / 2.0 - from / 2.0 }
+  if is_usable_factor(to / from) { (to / from).ln() } else { to.ln() - from.ln() }
+}
 
-  along = between(real_axis(low, scale), real_axis(high, scale), position)
-  number = if scale == :log { along.exp() } else { along }
+fn real_at(low: F64, high: F64, start: F64, scale: Scale, distance: F64) -> F64 {
+  number = match scale {
+    :linear => start + distance + distance
+    :log if is_usable_factor(distance.exp()) => start * distance.exp()
+    :log => (start.ln() + distance).exp()
+  }
 
   // Rounding can land just outside the bounds.
   number.max_ignoring_nan(low).min_ignoring_nan(high)
 }
 
-fn real_axis(number: F64, scale: Scale) -> F64 {
-  if scale == :log { number.ln() } else { number }
+// A factor keeps more digits than a number's logarithm does, unless it overflows or underflows.
+fn is_usable_factor(factor: F64) -> Bool { F64.smallest_normal() <= factor <= F64.max_value() }
+
+// Subtracting before converting tells apart numbers that are too large for a float.
+fn whole_distance(from: Int, to: Int, scale: Scale) -> F64 {
+  offset = F64(i128(to) - i128(from))
+  if scale == :linear { return offset }
+  (offset.abs() / F64(min(from, to))).log1p().copysign(offset)
 }
 
-fn whole_at(low: Int, high: Int, scale: Scale, position: F64) -> Int {
-  if position <= 0.0 { return low }
-  if position >= 1.0 { return high }
+fn whole_at(low: Int, high: Int, start: Int, scale: Scale, distance: F64) -> Int {
+  (number, offset) = match scale {
+    :linear => (F64(start) + distance, distance)
+    :log => (F64(start) * distance.exp(), F64(start) * distance.expm1())
+  }
 
-  origin = origin_of(low, high)
-  along = between(whole_axis(low, origin, scale), whole_axis(high, origin, scale), position)
-  offset = if scale == :log { along.expm1() * F64(origin) } else { along }
-  origin + offset.round().to_int_clamped(low - origin, high - origin)
-}
-
-fn whole_axis(number: Int, origin: Int, scale: Scale) -> F64 {
-  offset = F64(number - origin)
-  if scale == :log { (offset / F64(origin)).log1p() } else { offset }
-}
-
-// Whole numbers are measured from the allowed one that's nearest to 0. That distance always fits in
-// an Int, and a narrow range of numbers that are too large for a float keeps every one of them.
-fn origin_of(low: Int, high: Int) -> Int { 0.clamp(low, high) }
-
-// This and `fraction` never work out `to - from`, which can overflow.
-fn between(from: F64, to: F64, position: F64) -> F64 { from * (1.0 - position) + to * position }
-
-fn fraction(from: F64, to: F64, at: F64) -> F64 {
-  half_width = to / 2.0 - from / 2.0
-  if half_width > 0.0 { (at / 2.0 - from / 2.0) / half_width } else { 0.0 }
+  // Of the number and its offset from the start, the smaller is the more exact as a float.
+  if number.abs() < offset.abs() { return number.round().to_int_clamped(low, high) }
+  start.saturating_add(offset.round().to_int_clamped()).clamp(low, high)
 }

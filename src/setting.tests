@@ -30,30 +30,31 @@ test "a nudge is a fraction of the range" {
 }
 
 test "halfway is the mean on a linear scale, and the geometric mean on a log scale" {
-  expect Setting.real("a", -2.0, 6.0, 0.0).value_at(0.5) == :real(2.0)
-  expect Setting.whole("a", -20, -10, -10).value_at(0.5) == :whole(-15)
+  expect Setting.real("a", -2.0, 6.0, 0.0).value_at(0.25) == :real(2.0)
+  expect Setting.whole("a", -20, -10, -10).value_at(-0.5) == :whole(-15)
   expect Setting.whole("a", 4, 1024, 4, :log).value_at(0.5) == :whole(64)
 
-  rate = Setting.real("a", 0.01, 100.0, 1.0, :log)
+  rate = Setting.real("a", 0.01, 100.0, 0.01, :log)
   expect rate.value_at(0.5) is :real(number) and number.is_near(1.0, 1e-12)
   expect rate.position_of(:real(10.0)).is_near(0.75, 1e-12)
 }
 
 test "the ends of the range are the exact bounds" {
   setting = Setting.real("a", 0.1, 0.7, 0.3, each(Scale.all))
-  expect setting.value_at(each(-0.5, 0.0)) == :real(0.1)
-  expect setting.value_at(each(1.0, 1.5)) == :real(0.7)
+  beyond = each(0.0, 0.5)
+  expect setting.value_at(setting.position_of(:real(0.1)) - beyond) == :real(0.1)
+  expect setting.value_at(setting.position_of(:real(0.7)) + beyond) == :real(0.7)
 }
 
 test "the widest ranges don't overflow" {
-  real = Setting.real("a", -F64.max_value(), F64.max_value(), 0.0)
-  expect real.position_of(real.start) == 0.5 and real.value_at(0.5) == :real(0.0)
+  real = Setting.real("a", -F64.max_value(), F64.max_value(), -F64.max_value())
+  expect real.position_of(:real(0.0)) == 0.5 and real.value_at(0.5) == :real(0.0)
 
-  whole = Setting.whole("a", Int.min_value(), Int.max_value(), 0)
-  expect whole.position_of(whole.start) == 0.5 and whole.value_at(0.75) == :whole(1 << 62)
+  whole = Setting.whole("a", Int.min_value(), Int.max_value(), Int.min_value())
+  expect whole.position_of(:whole(0)) == 0.5 and whole.value_at(0.75) == :whole(1 << 62)
 
-  log = Setting.real("a", 1e-300, 1e300, 1.0, :log)
-  expect log.position_of(log.start).is_near(0.5, 1e-12)
+  log = Setting.real("a", 1e-300, 1e300, 1e-300, :log)
+  expect log.position_of(:real(1.0)).is_near(0.5, 1e-12)
 }
 
 test "every whole number in a narrow range can be reached, however large" {

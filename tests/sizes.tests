@@ -132,3 +132,8 @@ fn lower_trial(setting: Setting) -> Values {
   var tuner = Tuner.new([setting], :maximize)
   play(edit tuner, [1.0]).second
 }
+
+test "a nudge too small for a float to show leaves the value as it is" {
+  start = each(5e-324, 0.3)
+  expect lower_trial(Setting.real("x", -1e-9, 0.4, start, nudge: 5e-324)).real("x") == start
+}
