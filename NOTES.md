@@ -1,6 +1,15 @@
 # Notes
 
 ## Open questions about the spec
+- **Should the tuner work its own way out of a stall?** A move is kept or undone as a whole, so one
+  setting with a lopsided best value can hold up all the others. Minimize 64/t + t + (y - 0.8)² with
+  little noise, for a whole t in 1 to 32 and y in 0 to 1: t reaches its best, then over 95% of moves
+  are undone, and y stays near its start. Here the user has to give t a smaller nudge. The tuner
+  could instead hold some settings still after several undone moves, which would no longer move every
+  setting in every round. Shrinking all the nudges faster helps only in part.
+- **How should a crashed trial be reported?** Here it's a very bad score, which can spoil the slopes
+  and the noise (README.md says when). A call of its own could leave a crash out of both, and always
+  undo a move that crashes, but would also undo good moves on a flaky machine.
 - **What is a setting's "scale"?** It could be linear or logarithmic, or the size of a useful nudge.
   A setting declares both, as `scale` and `nudge`.
 - **What is a confirmation trial compared with?** Here it's a pair too: the moved settings against a
@@ -29,6 +38,7 @@
   was undone counts as four, and one that changed no value still counts as one.
 - A round in which every pair ties moves nothing and shrinks nothing.
 - A nudge stops at a bound, so near one the two trials aren't equally far from the current value.
+- A real setting isn't tuned if its nudge is too small to change its value as a float.
 - A whole setting is always tried at two different values, unless its bounds are equal. Steps too
   small to change its value add up, and a move that changes no value needs no confirmation.
 - Equal bounds pin a setting. Two settings can't share a name.
