@@ -10,13 +10,6 @@
 - **How should a crashed trial be reported?** Here it's a very bad score, which can spoil the slopes
   and the noise (README.md says when). A call of its own could leave a crash out of both, and always
   undo a move that crashes, but would also undo good moves on a flaky machine.
-- **What is a setting's "scale"?** It could be linear or logarithmic, or the size of a useful nudge.
-  A setting declares both, as `scale` and `nudge`.
-- **What is a confirmation trial compared with?** Here it's a pair too: the moved settings against a
-  fresh trial of the previous ones, since an old score may have drifted.
-- **When does a confirmation fail?** Here, when the move scores worse by more than `tolerance` times
-  the measured noise. So a tie passes, and so does a loss that noise could explain. A `tolerance` of
-  0 undoes every move that scores worse.
 
 ## Rules that must always hold
 1. No trial, and no current setting, is ever outside the bounds that I declared.
@@ -28,6 +21,9 @@
 7. The tuner never gets stuck: it either has a pair for me, or is waiting for a score that I owe.
 
 ## Other rules that a user would notice
+- A setting declares both a `scale`, linear or logarithmic, and the size of its `nudge`.
+- A confirmation is compared with a fresh trial of the previous settings, since an old score may have
+  drifted. It fails when the move loses by more than `tolerance` times the noise, so a tie passes.
 - The first round has five repeats, and every fourth round after it has one. A repeat and a
   confirmation ignore their signs, but still need the right number of them. A confirmation doesn't
   count as a round here.
