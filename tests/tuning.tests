@@ -1,30 +1,7 @@
 // Tunes made-up systems whose best settings are known, through the public interface alone.
 
-import knobs { Options, Setting, Tuner, Values }
-import random
-
-// Runs a number of pairs, and returns the tuner.
-fn tune(
-  settings: [Setting],
-  pairs: Int,
-  seed: Int,
-  cost: fn(Values, edit random.Rng) -> F64,
-  options: Options = Options {},
-) -> Tuner {
-  var tuner = Tuner.new(settings, :minimize, options), rng = random.new(seed)
-  for _ in 0..pairs {
-    pair = tuner.next_pair(settings.map(_ => rng.chance(0.5))) else panic("no score is owed")
-    _ = tuner.report(pair.id, :first, cost(pair.first, edit rng))
-    _ = tuner.report(pair.id, :second, cost(pair.second, edit rng))
-  }
-
-  tuner
-}
-
-// Settings from 0 to 1 that start in the middle.
-fn dials(count: Int) -> List<Setting> {
-  List.filled_by(count, i => Setting.real("x{i}", 0.0, 1.0, 0.5))
-}
+import knobs { Options, Setting, Values }
+import ./helpers { dials, tune }
 
 // Is 1 at the start and 0 at the best settings. Only the first `count` settings affect it.
 fn bowl(values: Values, count: Int) -> F64 {
