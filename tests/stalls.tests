@@ -1,6 +1,7 @@
 // Checks that a setting whose moves keep being undone doesn't hold up the others.
 
-import knobs { Setting, Values }
+import knobs { Setting, Value, Values }
+import random
 import ./helpers { dials, nearly_always, squares_from, tune }
 
 // Is lowest at 8, where it's 16. It's much steeper below that, so a nudge from 8 points up.
@@ -32,4 +33,52 @@ test "twenty dials are tuned beside two lopsided settings" {
       tune(settings, 3000, seed, (values, edit rng) => two_lopsided(values) + 0.001 * rng.normal())
     two_lopsided(tuner.confirmed()) < 32.05
   })
+}
+
+// Is lowest at `best`, where it's 0, and is much steeper on one side than on the other.
+fn cliff(x: F64, best: F64, is_steep_above: Bool) -> F64 {
+  beyond = 12.0 * if is_steep_above { x - best } else { best - x }
+  beyond.exp() - beyond - 1.0
+}
+
+type Culprit = whole | steep_above | steep_below
+type Culprits = List<Culprit> where 1 <= it.size <= 3
+type DialCount = Int where 1 <= it <= 12
+
+fn Culprit.setting(self, name: Str) -> Setting {
+  if self == :whole { Setting.whole(name, 1, 32, 8) } else { Setting.real(name, 0.0, 1.0, 0.5) }
+}
+
+fn Culprit.cost(self, value: Value) -> F64 {
+  match value {
+    :whole(number) => lopsided(number)
+    :real(x) => cliff(x, 0.5, self == :steep_above)
+  }
+}
+
+// Is 0.36 at the start, and 0 when every dial is at its best.
+fn dial_loss(values: Values) -> F64 {
+  entries = values.entries.filter(entry => entry.name.starts_with("x"))
+  squares_from(0.8, entries) / F64(entries.size)
+}
+
+test "dials are tuned beside a few lopsided settings of any kind, wherever they're declared" (
+  culprits: Culprits,
+  count: DialCount,
+  seed: u32,
+) {
+  var settings = dials(count, start: 0.2), order = random.new(seed)
+  for i, culprit in culprits { settings.push(culprit.setting("culprit{i}")) }
+  order.shuffle(edit settings)
+
+  tuner = tune(settings, 3000, seed, (values, edit rng) => {
+    var cost = dial_loss(values) + 0.001 * rng.normal()
+    for i, culprit in culprits {
+      cost += culprit.cost(values.get("culprit{i}") else panic("every setting has a value"))
+    }
+
+    cost
+  })
+
+  expect dial_loss(tuner.confirmed()) < 0.05
 }
