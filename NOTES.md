@@ -1,12 +1,6 @@
 # Notes
 
 ## Open questions about the spec
-- **Should the tuner work its own way out of a stall?** A move is kept or undone as a whole, so one
-  setting with a lopsided best value can hold up all the others. Minimize 64/t + t + (y - 0.8)² with
-  little noise, for a whole t in 1 to 32 and y in 0 to 1: t reaches its best, then over 95% of moves
-  are undone, and y stays near its start. Here the user has to give t a smaller nudge. The tuner
-  could instead hold some settings still after several undone moves, which would no longer move every
-  setting in every round. Shrinking all the nudges faster helps only in part.
 - **How should a crashed trial be reported?** Here it's a very bad score, which can spoil the slopes
   and the noise (README.md says when). A call of its own could leave a crash out of both, and always
   undo a move that crashes, but would also undo good moves on a flaky machine.
@@ -19,6 +13,7 @@
 5. A move that fails its confirmation leaves me with exactly the settings that I had before.
 6. A call that's refused changes nothing.
 7. The tuner never gets stuck: it either has a pair for me, or is waiting for a score that I owe.
+8. No setting is held for good, and the settings that could move are never all held.
 
 ## Other rules that a user would notice
 - A setting declares both a `scale`, linear or logarithmic, and the size of its `nudge`.
@@ -35,8 +30,18 @@
 - A round in which every pair ties moves nothing and shrinks nothing.
 - A nudge stops at a bound, so near one the two trials aren't equally far from the current value.
 - A real setting isn't tuned if its nudge is too small to change its value as a float.
-- A whole setting is always tried at two different values, unless its bounds are equal. Steps too
-  small to change its value add up, and a move that changes no value needs no confirmation.
+- A whole setting is always tried at two different values, unless it's held or its bounds are equal.
+  Steps too small to change its value add up, and a move that changes no value needs no confirmation.
+- When a move is undone that's the third in a row or later, one more setting is held: the free one
+  that pulled hardest in that row. Its pull is the total, over the nudges behind those moves, of its
+  upper trial's score minus its lower's, in typical gaps and at most 3 either way for each nudge. The
+  pull's direction is ignored, a tie goes to the first declared, and a pull of 0 is never held.
+- A move that's kept, or that changes no value, ends the row but releases nothing. A round in which
+  every pair ties has no move, and leaves the row as it is.
+- All the held settings are released, and the row starts afresh, after every 20th round of the run
+  (its move is in no row), and whenever no free setting can be tried at two values.
+- A held setting has its current value in both trials, even if it's whole, and doesn't move. Those
+  pairs don't count in its slope or p-value.
 - Equal bounds pin a setting. Two settings can't share a name.
 - A pair that has both scores can't be abandoned, and an abandoned pair's late score is refused.
 - A setting that has seemed to matter goes on doing so, even once its slope is gone.

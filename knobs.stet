@@ -30,7 +30,7 @@ pub type Influence = influence.Influence
 pub type Purpose =
   // Both trials have the current settings, to measure the noise.
   | repeat
-  // The trials nudge every setting in opposite directions.
+  // The trials nudge every setting in opposite directions, unless it's held.
   | nudge
   // The first trial has the settings after a move, and the second has those before it.
   | confirm
@@ -57,7 +57,7 @@ pub type Tuner { search: Search, ledger: Ledger }
   claim @search.has_place_for(@ledger)
 
   // It has never learned from more pairs than the caller was given and has finished.
-  claim @search.evidence.pairs + @ledger.slots.size < @ledger.next_id
+  claim @search.rounds * @search.options.pairs_per_move + @ledger.slots.size < @ledger.next_id
 
   // Nothing but a score changes the settings, or anything else that has been learned.
   claim every method except [report] { identical(@search, old @search) }
@@ -122,13 +122,13 @@ pub fn Tuner.next_pair(edit self, signs: [Bool]) -> Pair? fails WrongSignCount {
     any id: Int, side: Side { @awaits(id, side) }
   }
 
-  // A repeat runs the current settings twice, and a nudge tries a whole setting at two values.
+  // A repeat runs the current settings twice, and a nudge tries a free whole setting at two values.
   claim if succeeds and result is some(pair) and pair.purpose == :repeat {
     identical(pair.first, @current()) and identical(pair.second, @current())
   }
 
   claim if succeeds and result is some(pair) and pair.purpose == :nudge {
-    pair.first.vary_wholes(pair.second, @search.settings)
+    pair.first.vary_wholes(pair.second, @search.settings, @search.stall.held)
   }
 
   // A move is followed by its confirmation, which sets it against the settings from before it.
@@ -261,6 +261,18 @@ pub fn Tuner.confirmed(self) -> Values {
   claim result.fit(@search.settings)
 
   @search.confirmed()
+}
+
+// The names of the settings that are being held still to get out of a stall, in the order declared.
+pub fn Tuner.held(self) -> List<Text> {
+  claim never panics
+
+  var names = List<Text>()
+  for i, declared in @search.settings {
+    if @search.stall.held[i] { names.push(declared.name) }
+  }
+
+  names
 }
 
 // How much each setting seems to affect the score, with the strongest evidence first.

@@ -24,9 +24,17 @@ pub data Influence {
   matters: Bool,
 }
 
-data Tally { name: Text, rise: F64 = 0.0, slope: F64 = 0.0, peak_log_evidence: F64 = 0.0 }
+// One setting's totals, over the pairs in which it wasn't held.
+data Tally {
+  name: Text,
+  pairs: Size = 0,
+  squares: F64 = 0.0,
+  rise: F64 = 0.0,
+  slope: F64 = 0.0,
+  peak_log_evidence: F64 = 0.0,
+}
 
-pub type Evidence { tallies: List<Tally>, squares: F64 = 0.0, pub readonly pairs: Size = 0 }
+pub type Evidence { tallies: List<Tally> }
 
 pub fn Evidence.new(names: [Text]) -> Evidence {
   Evidence { tallies: names.map(name => Tally { name }) }
@@ -34,35 +42,50 @@ pub fn Evidence.new(names: [Text]) -> Evidence {
 
 pub spec fn Evidence.size(self) -> Int { @tallies.size }
 
-// Whether the totals are those from before, with this round's added once.
-pub spec fn Evidence.has_added(self, before: Evidence, round: Round) -> Bool {
-  share = F64(round.pairs) / F64(@pairs)
-  @pairs == before.pairs + round.pairs
-    and identical(@squares, before.squares + round.squares)
-    and @tallies.size == before.tallies.size
+pub spec fn Evidence.has_at_most(self, pairs: Int) -> Bool {
+  every tally in @tallies { tally.pairs <= pairs }
+}
+
+// Whether the totals are those from before, with this round's added once to each free setting's.
+pub spec fn Evidence.has_added(self, before: Evidence, round: Round, held: [Bool]) -> Bool {
+  @tallies.size == before.tallies.size
     and @tallies.size <= round.rises.size
+    and @tallies.size <= held.size
     and every i, tally in @tallies {
       earlier = before.tallies[i]
-      average = earlier.slope * (1.0 - share) + round.slope(i) * share
-      tally.name == earlier.name
-        and identical(tally.rise, earlier.rise + round.rises[i])
-        and identical(tally.slope, slopes.saturated(average))
+      if held[i] { identical(tally, earlier) } else { tally.has_added(earlier, round, i) }
     }
 }
 
-pub fn Evidence.add(edit self, round: Round) {
-  proved require round.widths.size == @size()
-  claim @has_added(old self, round)
+spec fn Tally.has_added(self, before: Tally, round: Round, index: Int) -> Bool {
+  share = F64(round.pairs) / F64(@pairs)
+  0 <= index < round.rises.size
+    and @name == before.name
+    and @pairs == before.pairs + round.pairs
+    and identical(@squares, before.squares + round.squares)
+    and identical(@rise, before.rise + round.rises[index])
+    and identical(
+      @slope,
+      slopes.saturated(before.slope * (1.0 - share) + round.slope(index) * share),
+    )
+}
 
+pub fn Evidence.add(edit self, round: Round, held: [Bool]) {
+  proved require round.widths.size == @size(), held.size == @size()
+  claim @has_added(old self, round, held)
+
+  for i in 0..@tallies.size {
+    if not held[i] { @tallies[i].add(round, i) }
+  }
+}
+
+fn Tally.add(edit self, round: Round, index: Int) {
   @pairs += round.pairs
   @squares += round.squares
   share = F64(round.pairs) / F64(@pairs)
-  for i in 0..@tallies.size {
-    edit tally = @tallies[i]
-    tally.slope = slopes.saturated(tally.slope * (1.0 - share) + round.slope(i) * share)
-    tally.rise += round.rises[i]
-    tally.peak_log_evidence = max(tally.peak_log_evidence, log_evidence(tally.rise, @squares))
-  }
+  @slope = slopes.saturated(@slope * (1.0 - share) + round.slope(index) * share)
+  @rise += round.rises[index]
+  @peak_log_evidence = max(@peak_log_evidence, log_evidence(@rise, @squares))
 }
 
 fn log_evidence(rise: F64, squares: F64) -> F64 {

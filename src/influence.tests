@@ -12,7 +12,7 @@ fn round_where_b_gives(rise: F64) -> Round {
 
 fn evidence_from(rises: [F64]) -> Evidence {
   var evidence = Evidence.new(["a", "b"])
-  for rise in rises { evidence.add(round_where_b_gives(rise)) }
+  for rise in rises { evidence.add(round_where_b_gives(rise), [false, false]) }
   evidence
 }
 

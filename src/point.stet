@@ -31,13 +31,20 @@ pub fn Point.values(self, settings: [Setting]) -> Values {
 }
 
 // Nudges each setting up where its sign equals `up`, and down elsewhere. `reach` is the fraction of
-// each declared nudge to use.
-pub fn Point.nudged(self, settings: [Setting], reach: F64, signs: [Bool], up: Bool) -> Values {
-  proved require @fits(settings), signs.size == settings.size
+// each declared nudge to use. A held setting keeps its value.
+pub fn Point.nudged(
+  self,
+  settings: [Setting],
+  held: [Bool],
+  reach: F64,
+  signs: [Bool],
+  up: Bool,
+) -> Values {
+  proved require @fits(settings), held.size == settings.size, signs.size == settings.size
   claim result.fit(settings)
 
   entries = List.filled_by(settings.size, i => {
-    around = bracket(settings[i], @positions[i], reach)
+    around = bracket(settings[i], @positions[i], held[i], reach)
     Entry {
       name: settings[i].name,
       value: if signs[i] == up { around.upper } else { around.lower },
@@ -48,11 +55,11 @@ pub fn Point.nudged(self, settings: [Setting], reach: F64, signs: [Bool], up: Bo
 }
 
 // Returns the width of each setting's bracket.
-pub fn Point.widths(self, settings: [Setting], reach: F64) -> List<F64> {
-  proved require @fits(settings)
+pub fn Point.widths(self, settings: [Setting], held: [Bool], reach: F64) -> List<F64> {
+  proved require @fits(settings), held.size == settings.size
   claim result.size == settings.size
 
-  List.filled_by(settings.size, i => bracket(settings[i], @positions[i], reach).width)
+  List.filled_by(settings.size, i => bracket(settings[i], @positions[i], held[i], reach).width)
 }
 
 // Adds a step to each position, and stops at the bounds.
@@ -64,9 +71,14 @@ pub fn Point.moved(self, settings: [Setting], steps: [F64]) -> Point {
   Point { positions }
 }
 
-fn bracket(setting: Setting, position: F64, reach: F64) -> Bracket {
+fn bracket(setting: Setting, position: F64, is_held: Bool, reach: F64) -> Bracket {
   claim setting.allows(result.lower) and setting.allows(result.upper)
-  claim if setting.is_free_whole() { result.lower != result.upper }
+  claim if setting.is_free_whole() and not is_held { result.lower != result.upper }
+
+  if is_held {
+    value = setting.value_at(position)
+    return Bracket { lower: value, upper: value, width: 0.0 }
+  }
 
   nudge = setting.nudge * reach
   var lower = setting.value_at(position - nudge)

@@ -7,6 +7,7 @@ import ./point { Point }
 import ./setting { Setting }
 import ./slopes { Nudge, Round }
 import ./spread { Spread }
+import ./stall { Stall }
 import ./values { Values }
 
 pub type Goal = minimize | maximize
@@ -49,6 +50,10 @@ const nudge_decay = 0.101
 // A move that was undone may have overshot, so it ages the search as much as this many more would.
 const undo_aging = 3
 
+// Every held setting is released this often. Holding for longer would get past more lopsided
+// settings at once, but would keep each of them longer from its own best value.
+const rounds_per_release = 20
+
 pub type Search {
   pub readonly settings: List<Setting>,
   pub readonly goal: Goal,
@@ -58,20 +63,20 @@ pub type Search {
   pub readonly move: Point? = none,
   pub readonly spread: Spread,
   pub readonly evidence: Evidence,
-  rounds: Size = 0,
+  pub readonly stall: Stall,
+  pub readonly rounds: Size = 0,
   // Steps and nudges shrink as this grows.
   age: Int = 0,
 }
   claim @point.fits(@settings)
   claim if @move is some(move) { move.fits(@settings) }
 
-  // Every round counts for just as many nudges as the options ask for.
-  claim @evidence.pairs == @rounds * @options.pairs_per_move
-
-  claim @evidence.size() == @settings.size
+  claim @evidence.has_at_most(@rounds * @options.pairs_per_move)
+  claim @evidence.size() == @settings.size and @stall.held.size == @settings.size
 
   // A round and its confirmation add at most 4 to the age, so it can't overflow.
   claim 0 <= @age <= 4 * @rounds - if @move is none { 0 } else { 3 }
+  claim 0 <= @stall.undone <= @age
 
   // The noise is known by the time that a move needs it.
   claim if @rounds > 0 or @move is not none { @spread.repeat_gaps.size > 0 }
@@ -89,7 +94,9 @@ pub fn Search.new(settings: [Setting], goal: Goal, options: Options) -> Search {
   claim identical(result.options, options)
 
   evidence = Evidence.new(settings.map(setting => setting.name))
-  Search { settings, goal, options, point: Point.start(settings), spread: Spread.new(), evidence }
+  point = Point.start(settings)
+  stall = Stall.new(settings.size)
+  Search { settings, goal, options, point, spread: Spread.new(), evidence, stall }
 }
 
 pub fn Search.current(self) -> Values {
@@ -107,6 +114,8 @@ pub fn Search.confirmed(self) -> Values {
 pub fn Search.step_size(self) -> F64 { @options.step_size * @decay(step_decay) }
 
 fn Search.reach(self) -> F64 { @decay(nudge_decay) }
+
+fn Search.widths(self) -> List<F64> { @point.widths(@settings, @stall.held, @reach()) }
 
 fn Search.decay(self, power: F64) -> F64 { (1.0 + F64(@age) / settling_age).pow(-power) }
 
@@ -155,14 +164,14 @@ pub fn Search.plan(self, repeats: Int, signs: [Bool]) -> Plan {
 pub fn Search.trials(self, plan: Plan) -> (Values, Values) {
   proved require if plan is :nudge(signs) { signs.size == @settings.size }
   claim result.0.fit(@settings) and result.1.fit(@settings)
-  claim if plan is :nudge(_) { result.0.vary_wholes(result.1, @settings) }
+  claim if plan is :nudge(_) { result.0.vary_wholes(result.1, @settings, @stall.held) }
 
   match plan {
     :repeat => (@current(), @current())
     :confirm => (@current(), @confirmed())
     :nudge(signs) => (
-      @point.nudged(@settings, @reach(), signs, up: true),
-      @point.nudged(@settings, @reach(), signs, up: false),
+      @point.nudged(@settings, @stall.held, @reach(), signs, up: true),
+      @point.nudged(@settings, @stall.held, @reach(), signs, up: false),
     )
   }
 }
@@ -176,9 +185,9 @@ pub spec fn Search.has_counted(self, pairs: [Scored], before: Search) -> Bool {
     and identical(@spread.repeat_gaps, repeat_gaps_after(pairs, before.spread.repeat_gaps))
     and any round: Round {
       round.adds_up(nudges_in(pairs))
-        and identical(round.widths, before.point.widths(before.settings, before.reach()))
+        and identical(round.widths, before.widths())
         and identical(round.typical_gap, @spread.typical_gap() else 1.0)
-        and @evidence.has_added(before.evidence, round)
+        and @evidence.has_added(before.evidence, round, before.stall.held)
         and @has_stepped_by(round, before)
     }
 }
@@ -238,15 +247,27 @@ pub fn Search.learn(edit self, pairs: [Scored]) -> Outcome {
   }
 
   claim if old @move is none { @has_counted(pairs, old self) }
-  claim @evidence.pairs <= old @evidence.pairs + pairs.size
+  claim @rounds == old @rounds + if old @move is none { 1 } else { 0 }
   claim if old @move is not none {
     identical(@spread, old @spread) and identical(@evidence, old @evidence)
   }
 
-  if @move is none { return @propose(pairs) }
+  outcome = if @move is none {
+    @propose(pairs)
+  } else {
+    [pair] = pairs else panic("a confirmation is one pair")
+    @judge(moved: pair.first, previous: pair.second)
+  }
 
-  [pair] = pairs else panic("a confirmation is one pair")
-  @judge(moved: pair.first, previous: pair.second)
+  if @is_release_due() { @stall = Stall.new(@settings.size) }
+  outcome
+}
+
+// It isn't enough to count the free settings, since one may be pinned, or its nudge may have become
+// too small to change it.
+fn Search.is_release_due(self) -> Bool {
+  @rounds % rounds_per_release == 0
+    or (@stall.holds_any() and not @widths().any(width => width > 0.0))
 }
 
 fn Search.judge(edit self, moved: F64, previous: F64) -> Outcome {
@@ -254,10 +275,12 @@ fn Search.judge(edit self, moved: F64, previous: F64) -> Outcome {
   noise = @spread.noise() else panic("the first round has repeats")
   if is_harmful(@goal, moved, previous, @options.tolerance * noise) {
     @age += undo_aging
+    @stall.undo_move()
     return :undone
   }
 
   @point = move
+  @stall.keep_move()
   :kept
 }
 
@@ -289,7 +312,7 @@ fn Search.propose(edit self, pairs: [Scored]) -> Outcome {
   }
 
   claim @has_counted(pairs, old self)
-  claim @evidence.pairs == old @evidence.pairs + @options.pairs_per_move
+  claim @rounds == old @rounds + 1
 
   var nudges = List<Nudge>()
   for at, pair in pairs {
@@ -313,8 +336,8 @@ fn Search.propose(edit self, pairs: [Scored]) -> Outcome {
   }
 
   // There's no typical gap while every pair has tied, but then any unit gives slopes of 0.
-  round = Round.of(nudges, @point.widths(@settings, @reach()), @spread.typical_gap() else 1.0)
-  @evidence.add(round)
+  round = Round.of(nudges, @widths(), @spread.typical_gap() else 1.0)
+  @evidence.add(round, @stall.held)
   @rounds += 1
 
   // The nudges mustn't shrink on a plateau, where they're already too small to show anything.
@@ -328,9 +351,11 @@ fn Search.propose(edit self, pairs: [Scored]) -> Outcome {
   // If only the positions of whole settings changed, no trial could tell the difference.
   if move.values(@settings) == @confirmed() {
     @point = move
+    @stall.keep_move()
     return :stayed
   }
 
   @move = move
+  @stall.add_move(round.rises)
   :moved
 }

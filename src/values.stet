@@ -41,12 +41,13 @@ pub fn Values.whole(self, name: Str) -> Int fails LookupError {
   number
 }
 
-// Whether every whole setting that isn't pinned has a different value in each.
-pub spec fn Values.vary_wholes(self, other: Values, settings: [Setting]) -> Bool {
+// Whether every whole setting that isn't pinned or held has a different value in each.
+pub spec fn Values.vary_wholes(self, other: Values, settings: [Setting], held: [Bool]) -> Bool {
   @entries.size == settings.size
     and other.entries.size == settings.size
+    and held.size == settings.size
     and every i, setting in settings {
-      if setting.is_free_whole() { @entries[i].value != other.entries[i].value }
+      if setting.is_free_whole() and not held[i] { @entries[i].value != other.entries[i].value }
     }
 }
 

@@ -15,8 +15,9 @@ const dials: List<Dial> = [
 // A pair, as the caller who ran it knows it.
 data Run { pair: Pair, signs: List<Bool>, first: F64, second: F64 }
 
-// A nudge's gap after it has been capped, and the typical gap that it was capped by.
-data Counted { run: Run, gap: F64, typical: F64 }
+// A nudge's gap after it has been capped, the typical gap that it was capped by, and the dials that
+// were held in it.
+data Counted { run: Run, gap: F64, typical: F64, held: List<Text> }
 
 data Model {
   goal: Goal,
@@ -27,6 +28,9 @@ data Model {
   repeat_gaps: List<F64> = [],
   untied_gaps: List<F64> = [],
   moves: Int = 0,
+  held: List<Text> = [],
+  // The rounds whose moves have been undone in a row.
+  row: List<List<Counted>> = [],
 }
 
 fn quantile(gaps: [F64], fraction: F64) -> F64? {
@@ -59,6 +63,7 @@ fn Model.trials(self, purpose: Purpose, signs: [Bool]) -> (List<F64>, List<F64>)
 fn Model.nudged(self, goes_up: [Bool]) -> List<F64> {
   List.filled_by(dials.size, i => {
     dial = dials[i]
+    if @held.has(dial.name) { return @confirmed[i] }
     nudge = dial.nudge * (dial.high - dial.low) / @shrinkage(0.101)
     (@confirmed[i] + if goes_up[i] { nudge } else { -nudge }).clamp(dial.low, dial.high)
   })
@@ -79,8 +84,20 @@ fn total(nudges: [Counted], part: fn(Counted) -> F64) -> F64 {
   sum
 }
 
+// The nudges that count in a dial's slope and p-value.
+fn evidence_in(round: [Counted], dial: Dial) -> List<Counted> {
+  round.filter(nudge => not nudge.held.has(dial.name))
+}
+
+// How much higher the trials with a dial nudged up scored, in typical gaps.
+fn rise(nudges: [Counted], index: Int) -> F64 {
+  total(nudges, nudge => {
+    if nudge.run.signs[index] { nudge.gap / nudge.typical } else { -nudge.gap / nudge.typical }
+  })
+}
+
 fn Model.slope(self, dial: Dial) -> F64 {
-  nudges = @rounds.flat_map(round => round)
+  nudges = @rounds.flat_map(round => evidence_in(round, dial))
   if nudges.is_empty() { return 0.0 }
   total(nudges, nudge => nudge.gap / nudge.lead(dial)) * (dial.high - dial.low) / F64(nudges.size)
 }
@@ -89,11 +106,9 @@ fn Model.slope(self, dial: Dial) -> F64 {
 fn Model.p_value(self, index: Int) -> F64 {
   var lowest = 1.0, walk = 0.0, variance = 5.0
   for round in @rounds {
-    walk += total(round, nudge => {
-      if nudge.run.signs[index] { nudge.gap / nudge.typical } else { -nudge.gap / nudge.typical }
-    })
-
-    variance += total(round, nudge => (nudge.gap / nudge.typical).powi(2))
+    nudges = evidence_in(round, dials[index])
+    walk += rise(nudges, index)
+    variance += total(nudges, nudge => (nudge.gap / nudge.typical).powi(2))
     lowest = min(lowest, (variance / 5.0).sqrt() * (-walk * walk / (2.0 * variance)).exp())
   }
 
@@ -112,6 +127,7 @@ fn Model.finish_round(edit self, runs: [Run]) -> Outcome {
     run,
     gap: (run.first - run.second).clamp(-3.0 * typical, 3.0 * typical),
     typical,
+    held: @held,
   })
 
   @rounds.push(nudges)
@@ -126,7 +142,11 @@ fn Model.finish_round(edit self, runs: [Run]) -> Outcome {
   })
 
   @moves += 1
-  if are_near(moved, @confirmed, 1e-14) { return :stayed }
+  if are_near(moved, @confirmed, 1e-14) {
+    @row = []
+    return :stayed
+  }
+
   @move = moved
   :moved
 }
@@ -137,11 +157,36 @@ fn Model.finish_confirmation(edit self, run: Run) -> Outcome {
   loss = if @goal == :maximize { run.second - run.first } else { run.first - run.second }
   if loss > @options.tolerance * noise {
     @moves += 3
+    @row.push(@rounds[@rounds.size - 1])
+    if @row.size >= 3 { @hold_one() }
     return :undone
   }
 
   @confirmed = moved
+  @row = []
   :kept
+}
+
+fn Model.hold_one(edit self) {
+  pulls = List.filled_by(dials.size, i => {
+    var pull = 0.0
+    for round in @row { pull += rise(round, i) }
+    if @held.has(dials[i].name) { 0.0 } else { pull.abs() }
+  })
+
+  // Of two that pulled equally hard, this finds the first.
+  index = pulls.find_min_by(pull => -pull) else panic("there are dials")
+  if pulls[index] > 0.0 { @held.push(dials[index].name) }
+}
+
+fn Model.finish(edit self, runs: [Run]) -> Outcome {
+  outcome = if @move is none { @finish_round(runs) } else { @finish_confirmation(runs[0]) }
+  if @rounds.size % 20 == 0 or @held.size == dials.size {
+    @held = []
+    @row = []
+  }
+
+  outcome
 }
 
 fn are_near(found: [F64], wanted: [F64], tolerance: F64 = 1e-9) -> Bool {
@@ -157,6 +202,8 @@ fn expect_agreement(tuner: Tuner, model: Model) {
   expect are_near(numbers(tuner.confirmed()), model.confirmed)
   expect tuner.noise() == model.noise()
   expect tuner.step_size().is_near(model.step_size(), 1e-12)
+
+  expect tuner.held() == dials.map(dial => dial.name).filter(name => model.held.has(name))
 
   influences = tuner.influences()
   expect influences.size == dials.size
@@ -232,13 +279,7 @@ test "the tuner agrees with a plain model, which counts each pair once" (seed: u
       purposes = runs.map(run => run.pair.purpose)
       expect purposes.sorted_by(purpose => Int(purpose)) == model.purposes()
 
-      wanted = if model.move is none {
-        model.finish_round(runs)
-      } else {
-        model.finish_confirmation(runs[0])
-      }
-
-      expect report_all(edit tuner, runs, edit rng) == wanted
+      expect report_all(edit tuner, runs, edit rng) == model.finish(runs)
     }
   }
 }

@@ -37,10 +37,11 @@ const odd_scores: List<F64> = [
 ]
 
 // What a caller can tell about the settings.
-data View { current: Values, confirmed: Values, influences: List<Influence> }
+data View { current: Values, confirmed: Values, influences: List<Influence>, held: List<Text> }
 
 fn view(tuner: Tuner) -> View {
-  View { current: tuner.current(), confirmed: tuner.confirmed(), influences: tuner.influences() }
+  influences = tuner.influences()
+  View { current: tuner.current(), confirmed: tuner.confirmed(), influences, held: tuner.held() }
 }
 
 type Percent = Int where 0 <= it <= 100
@@ -70,6 +71,12 @@ test "the rules hold through late, repeated, lost and absurd scores" (
         last_id = pair.id
         expect_in_bounds(pair.first, settings)
         expect_in_bounds(pair.second, settings)
+        for name in before.held {
+          expect pair.first.get(name) == before.current.get(name)
+          expect pair.second.get(name) == before.current.get(name)
+        }
+
+        if pair.purpose == :nudge { expect pair.first != pair.second }
         for side in Side.all { _ = owed.add((pair.id, side)) }
       } else {
         expect owed.size > 0
@@ -100,6 +107,8 @@ test "the rules hold through late, repeated, lost and absurd scores" (
     if outcome == :recorded { expect view(tuner) == before } else { expect owed.size == 0 }
     if outcome == :moved { before_move = before.current }
     if outcome == :undone { expect tuner.current() == before_move }
+    if outcome != :undone { expect tuner.held().all(name => before.held.has(name)) }
+    for name in before.held { expect tuner.current().get(name) == before.current.get(name) }
     if outcome != :kept { expect tuner.confirmed() == before.confirmed }
 
     expect tuner.pending() == Set.of(owed.map(trial => trial.0)).keys().sorted()
