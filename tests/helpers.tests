@@ -1,21 +1,26 @@
 // What the tests of whole runs share.
 
-import knobs { Entry, Options, Setting, Tuner, Values }
+import knobs { Entry, Options, Outcome, Setting, Side, Tuner, Values }
 import random
 
-// Runs a number of pairs, and returns the tuner.
+// Reports a score, or for none a crash, as README.md advises.
+pub fn report_trial(edit tuner: Tuner, id: Int, side: Side, score: F64?) -> Outcome {
+  tuner.report(id, side, score else 1e9)
+}
+
+// Runs a number of pairs, and returns the tuner. A cost of none is a crash.
 pub fn tune(
   settings: [Setting],
   pairs: Int,
   seed: Int,
-  cost: fn(Values, edit random.Rng) -> F64,
+  cost: fn(Values, edit random.Rng) -> F64?,
   options: Options = Options {},
 ) -> Tuner {
   var tuner = Tuner.new(settings, :minimize, options), rng = random.new(seed)
   for _ in 0..pairs {
     pair = tuner.next_pair(settings.map(_ => rng.chance(0.5))) else panic("no score is owed")
-    _ = tuner.report(pair.id, :first, cost(pair.first, edit rng))
-    _ = tuner.report(pair.id, :second, cost(pair.second, edit rng))
+    _ = report_trial(edit tuner, pair.id, :first, cost(pair.first, edit rng))
+    _ = report_trial(edit tuner, pair.id, :second, cost(pair.second, edit rng))
   }
 
   tuner
