@@ -1,9 +1,7 @@
 # Notes
 
 ## Open questions about the spec
-- **How should a crashed trial be reported?** Here it's a very bad score, which can spoil the slopes
-  and the noise (README.md says when). A call of its own could leave a crash out of both, and always
-  undo a move that crashes, but would also undo good moves on a flaky machine.
+None.
 
 ## Rules that must always hold
 1. No trial, and no current setting, is ever outside the bounds that I declared.
@@ -14,11 +12,22 @@
 6. A call that's refused changes nothing.
 7. The tuner never gets stuck: it either has a pair for me, or is waiting for a score that I owe.
 8. No setting is held for good, and the settings that could move are never all held.
+9. A move whose own confirmation trial crashes leaves me with exactly the settings that I had before.
+10. A pair with a crash never enters the noise, slopes or p-values that I'm shown.
 
 ## Other rules that a user would notice
 - A setting declares both a `scale`, linear or logarithmic, and the size of its `nudge`.
 - A confirmation is compared with a fresh trial of the previous settings, since an old score may have
-  drifted. It fails when the move loses by more than `tolerance` times the noise, so a tie passes.
+  drifted. With two real scores, it fails when the move loses by more than `tolerance` times the
+  noise, so a tie passes. Two crashes undo the move.
+- A crash counts as a score in every rule about both scores, counting once and abandoning. Its pair
+  keeps its place in its round, and isn't replaced.
+- A pair with a crash adds nothing to the typical gap, or to the count that slopes are averaged over.
+  For the move alone, a nudge with one crash is a loss for the crashed side by one typical gap, even
+  before any gap is known, and one with two is a tie. The pulls below count it as the move does.
+- Until a finished round has had a repeat with two real scores, `noise()` is none, and steps and
+  confirmations take the noise as 0. Nor does noise shorten a step until there's a typical gap to
+  weigh it against.
 - The first round has five repeats, and every fourth round after it has one. A repeat and a
   confirmation ignore their signs, but still need the right number of them. A confirmation doesn't
   count as a round here.

@@ -3,7 +3,7 @@
 pub module
 
 import ./src/influence
-import ./src/ledger { Ledger }
+import ./src/ledger { Ledger, Score }
 import ./src/search { Search }
 import ./src/setting
 import ./src/values
@@ -59,8 +59,8 @@ pub type Tuner { search: Search, ledger: Ledger }
   // It has never learned from more pairs than the caller was given and has finished.
   claim @search.rounds * @search.options.pairs_per_move + @ledger.slots.size < @ledger.next_id
 
-  // Nothing but a score changes the settings, or anything else that has been learned.
-  claim every method except [report] { identical(@search, old @search) }
+  // Nothing but a score or a crash changes the settings, or anything else that has been learned.
+  claim every method except [report, report_crash, record] { identical(@search, old @search) }
   claim every method { @search.has_declarations_of(old @search) }
   claim every method { @ledger.reopens_nothing_since(old @ledger) }
 
@@ -158,65 +158,104 @@ pub fn Tuner.next_pair(edit self, signs: [Bool]) -> Pair? fails WrongSignCount {
 pub fn Tuner.report(edit self, id: Int, side: Side, score: F64) -> Outcome fails ReportError {
   claim never panics
   claim succeeds == ((old self).awaits(id, side) and score.is_finite())
-  claim if fails { identical(self, old self) } else { not @awaits(id, side) }
+  claim if fails { identical(self, old self) }
+  claim if succeeds { @has_taken(id, side, :real(score), result, old self) }
 
-  claim if succeeds and result == :recorded { @ledger.has_recorded(id, side, score, old @ledger) }
+  @record(id, side, :real(score))
+}
 
-  // While any other score is missing, nothing is learned.
-  claim every other: Int, other_side: Side {
-    if (old self).awaits(other, other_side) and (other != id or other_side != side) {
-      identical(@search, old @search) and @awaits(other, other_side)
-    }
-  }
+// Records that a trial crashed, in place of its score. The move steers away from a crash, but its
+// pair is left out of the noise, the slopes and the p-values.
+pub fn Tuner.report_crash(edit self, id: Int, side: Side) -> Outcome fails ReportError {
+  claim never panics
+  claim succeeds == (old self).awaits(id, side)
+  claim if fails { identical(self, old self) }
+  claim if succeeds { @has_taken(id, side, :crash, result, old self) }
 
-  // Learning from a round uses up all of its pairs.
-  claim if succeeds {
-    if result == :recorded { identical(@search, old @search) } else { @ledger.slots.size == 0 }
-  }
+  @record(id, side, :crash)
+}
 
-  // Each of those pairs counts exactly once, and a confirmation's scores count only in its verdict.
-  claim if succeeds and result is :stayed | :moved {
-    @search.has_counted((old @ledger).completed_by(score), old @search)
-  }
-
-  claim if succeeds and result is :kept | :undone {
-    identical(@search.spread, old @search.spread)
-      and identical(@search.evidence, old @search.evidence)
-  }
-
-  // The settings from before a move are what an undo brings back, to the last bit.
-  claim if succeeds {
-    match result {
-      :recorded => true
-      :stayed => @current() == (old self).current() and @confirmed() == (old self).confirmed()
-      :moved => identical(@confirmed(), (old self).current())
-      :kept => identical(@current(), (old self).current()) and identical(@confirmed(), @current())
-      :undone =>
-        identical(@current(), (old self).confirmed()) and identical(@confirmed(), @current())
-    }
-  }
-
-  // The second score of a confirmation settles it, and undoes the move if it lost by too much.
-  claim if succeeds and old @search.move is not none and (old self).noise() is some(noise) {
-    if (old @ledger).slots.get(id) is some(slot)
-        and (slot.first else slot.second) is some(earlier) {
-      moved = if side == :first { score } else { earlier }
-      previous = if side == :first { earlier } else { score }
-      allowance = @search.options.tolerance * noise
-      has_lost = search.loses_by_over(@search.goal, moved, previous, allowance)
-      result == if has_lost { :undone } else { :kept }
-    }
-  }
-
-  // Only a confirmation keeps or undoes a move, and every move waits for one.
-  claim if succeeds and result is :kept | :undone { old @search.move is not none }
-  claim if succeeds and result != :recorded { (result == :moved) == (@search.move is not none) }
-
+fn Tuner.record(edit self, id: Int, side: Side, score: Score) -> Outcome fails ReportError {
   @ledger.record(id, side, score)
   if @search.has_room(@ledger.slots.size) or not @ledger.is_scored() { return :recorded }
   pairs = @ledger.take_all()
   prove identical(pairs, (old @ledger).completed_by(score))
   @search.learn(pairs)
+}
+
+// Whether the tuner has done all that it should with a score or a crash that it accepted.
+spec fn Tuner.has_taken(
+  self,
+  id: Int,
+  side: Side,
+  score: Score,
+  outcome: Outcome,
+  before: Tuner,
+) -> Bool {
+  not @awaits(id, side)
+    and @has_waited_for_others(id, side, before)
+    and @has_counted(id, side, score, outcome, before)
+    and @has_settings_for(outcome, before)
+    and @has_judged(id, side, score, outcome, before)
+}
+
+// While any other score is missing, nothing is learned.
+spec fn Tuner.has_waited_for_others(self, id: Int, side: Side, before: Tuner) -> Bool {
+  every other: Int, other_side: Side {
+    if before.awaits(other, other_side) and (other != id or other_side != side) {
+      identical(@search, before.search) and @awaits(other, other_side)
+    }
+  }
+}
+
+// Learning from a round uses up all of its pairs. Each counts exactly once, and a confirmation's
+// scores count only in its verdict.
+spec fn Tuner.has_counted(
+  self,
+  id: Int,
+  side: Side,
+  score: Score,
+  outcome: Outcome,
+  before: Tuner,
+) -> Bool {
+  match outcome {
+    :recorded =>
+      identical(@search, before.search) and @ledger.has_recorded(id, side, score, before.ledger)
+    :stayed | :moved => @ledger.slots.size == 0
+      and @search.has_counted(before.ledger.completed_by(score), before.search)
+    :kept | :undone => @ledger.slots.size == 0
+      and identical(@search.spread, before.search.spread)
+      and identical(@search.evidence, before.search.evidence)
+  }
+}
+
+// The settings from before a move are what an undo brings back, to the last bit.
+spec fn Tuner.has_settings_for(self, outcome: Outcome, before: Tuner) -> Bool {
+  match outcome {
+    :recorded => true
+    :stayed => @current() == before.current() and @confirmed() == before.confirmed()
+    :moved => identical(@confirmed(), before.current())
+    :kept => identical(@current(), before.current()) and identical(@confirmed(), @current())
+    :undone => identical(@current(), before.confirmed()) and identical(@confirmed(), @current())
+  }
+}
+
+// Every move waits for a confirmation, and only that one's second score keeps or undoes it.
+spec fn Tuner.has_judged(
+  self,
+  id: Int,
+  side: Side,
+  score: Score,
+  outcome: Outcome,
+  before: Tuner,
+) -> Bool {
+  if outcome != :recorded and (outcome == :moved) != (@search.move is not none) { return false }
+  if before.search.move is none { return outcome is :recorded | :stayed | :moved }
+
+  slot = before.ledger.slots.get(id) else return false
+  earlier = (slot.first else slot.second) else return outcome == :recorded
+  (moved, previous) = if side == :first { (score, earlier) } else { (earlier, score) }
+  outcome == if before.search.rejects(moved, previous) { :undone } else { :kept }
 }
 
 // Gives up on a pair whose scores won't both arrive. It has no effect on the settings, and
@@ -284,7 +323,8 @@ pub fn Tuner.influences(self) -> List<Influence> {
   @search.evidence.ranked()
 }
 
-// The median gap between two scores of the same settings, or none before the first round ends.
+// The median gap between two scores of the same settings, or none until a finished round has had a
+// repeat without a crash.
 pub fn Tuner.noise(self) -> F64? {
   claim never panics
 

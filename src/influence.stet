@@ -24,7 +24,7 @@ pub data Influence {
   matters: Bool,
 }
 
-// One setting's totals, over the pairs in which it wasn't held.
+// One setting's totals, over the pairs in which it wasn't held and neither trial crashed.
 data Tally {
   name: Text,
   pairs: Size = 0,
@@ -53,7 +53,11 @@ pub spec fn Evidence.has_added(self, before: Evidence, round: Round, held: [Bool
     and @tallies.size <= held.size
     and every i, tally in @tallies {
       earlier = before.tallies[i]
-      if held[i] { identical(tally, earlier) } else { tally.has_added(earlier, round, i) }
+      if held[i] or round.pairs == 0 {
+        identical(tally, earlier)
+      } else {
+        tally.has_added(earlier, round, i)
+      }
     }
 }
 
@@ -64,6 +68,7 @@ spec fn Tally.has_added(self, before: Tally, round: Round, index: Int) -> Bool {
     and @pairs == before.pairs + round.pairs
     and identical(@squares, before.squares + round.squares)
     and identical(@rise, before.rise + round.rises[index])
+    and identical(@peak_log_evidence, max(before.peak_log_evidence, log_evidence(@rise, @squares)))
     and identical(
       @slope,
       slopes.saturated(before.slope * (1.0 - share) + round.slope(index) * share),
@@ -73,6 +78,9 @@ spec fn Tally.has_added(self, before: Tally, round: Round, index: Int) -> Bool {
 pub fn Evidence.add(edit self, round: Round, held: [Bool]) {
   proved require round.widths.size == @size(), held.size == @size()
   claim @has_added(old self, round, held)
+
+  // Every nudge of a round may have had a crash, and then there's nothing to average.
+  if round.pairs == 0 { return }
 
   for i in 0..@tallies.size {
     if not held[i] { @tallies[i].add(round, i) }

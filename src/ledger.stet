@@ -21,8 +21,11 @@ ReportError is Shown {
 // Why a pair was handed out. A nudge keeps its signs.
 pub type Plan = repeat | nudge(List<Bool>) | confirm
 
-pub data Slot { plan: Plan, first: F64? = none, second: F64? = none }
-pub data Scored { plan: Plan, first: F64, second: F64 }
+// A crash stands in for a score, and has no number that could get into an average.
+pub type Score = real(F64) | crash
+
+pub data Slot { plan: Plan, first: Score? = none, second: Score? = none }
+pub data Scored { plan: Plan, first: Score, second: Score }
 
 pub type Ledger { pub readonly slots: Map<Int, Slot>, pub readonly next_id: Size }
   claim every id, _ in @slots { id < @next_id }
@@ -44,7 +47,7 @@ pub spec fn Ledger.changed_only(self, id: Int, before: Ledger) -> Bool {
 }
 
 // Whether one pair has gained this score, and the ledger is otherwise as it was.
-pub spec fn Ledger.has_recorded(self, id: Int, side: Side, score: F64, before: Ledger) -> Bool {
+pub spec fn Ledger.has_recorded(self, id: Int, side: Side, score: Score, before: Ledger) -> Bool {
   slot = before.slots.get(id) else return false
   scored = if side == :first {
     Slot { ..slot, first: score }
@@ -56,7 +59,7 @@ pub spec fn Ledger.has_recorded(self, id: Int, side: Side, score: F64, before: L
 }
 
 // The pairs in the order that they were handed out, with this score wherever one is missing.
-pub spec fn Ledger.completed_by(self, score: F64) -> [Scored] {
+pub spec fn Ledger.completed_by(self, score: Score) -> [Scored] {
   @slots.entry_list().map(entry => {
     slot = entry.value
     Scored { plan: slot.plan, first: slot.first else score, second: slot.second else score }
@@ -65,7 +68,14 @@ pub spec fn Ledger.completed_by(self, score: F64) -> [Scored] {
 
 pub fn Ledger.new() -> Ledger { Ledger { slots: Map(), next_id: 1 } }
 
-pub fn Slot.score(self, side: Side) -> F64? {
+pub fn Score.is_valid(self) -> Bool {
+  match self {
+    :real(number) => number.is_finite()
+    :crash => true
+  }
+}
+
+pub fn Slot.score(self, side: Side) -> Score? {
   if side == :first { @first } else { @second }
 }
 
@@ -109,8 +119,8 @@ pub fn Ledger.open(edit self, take plan: Plan) -> Int {
 // Every other count in a tuner is limited by the number of pairs, so only this one can overflow.
 pub fn out_of_ids() -> never { panic("a tuner has handed out 2^56 pairs") }
 
-pub fn Ledger.record(edit self, id: Int, side: Side, score: F64) fails ReportError {
-  claim succeeds == ((old self).awaits(id, side) and score.is_finite())
+pub fn Ledger.record(edit self, id: Int, side: Side, score: Score) fails ReportError {
+  claim succeeds == ((old self).awaits(id, side) and score.is_valid())
   claim if fails { identical(self, old self) }
   claim if succeeds { @has_recorded(id, side, score, old self) }
   claim identical(@completed_by(score), (old self).completed_by(score))
@@ -121,7 +131,7 @@ pub fn Ledger.record(edit self, id: Int, side: Side, score: F64) fails ReportErr
   }
 
   if not @awaits(id, side) { fail @refusal(id) }
-  if not score.is_finite() { fail :score_not_finite(id) }
+  if not score.is_valid() { fail :score_not_finite(id) }
 
   edit slot = @slots[id]
   match side {

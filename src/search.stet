@@ -2,7 +2,7 @@
 // rounds, in which every pair has both scores.
 
 import ./influence { Evidence }
-import ./ledger { Ledger, Plan, Scored }
+import ./ledger { Ledger, Plan, Score, Scored }
 import ./point { Point }
 import ./setting { Setting }
 import ./slopes { Nudge, Round }
@@ -77,9 +77,6 @@ pub type Search {
   // A round and its confirmation add at most 4 to the age, so it can't overflow.
   claim 0 <= @age <= 4 * @rounds - if @move is none { 0 } else { 3 }
   claim 0 <= @stall.undone <= @age
-
-  // The noise is known by the time that a move needs it.
-  claim if @rounds > 0 or @move is not none { @spread.repeat_gaps.size > 0 }
 
   claim every method { @has_declarations_of(old self) }
 
@@ -177,26 +174,33 @@ pub fn Search.trials(self, plan: Plan) -> (Values, Values) {
 }
 
 // Whether each of a round's pairs has counted exactly once since `before`: in the gaps, in the
-// evidence and in the step.
+// evidence and in the step, or in the step alone if it had a crash.
 pub spec fn Search.has_counted(self, pairs: [Scored], before: Search) -> Bool {
   opaque
 
   identical(@spread.nudge_gaps, nudge_gaps_after(pairs, before.spread.nudge_gaps))
     and identical(@spread.repeat_gaps, repeat_gaps_after(pairs, before.spread.repeat_gaps))
+    and (any measured: Round {
+      @is_total(measured, nudges_in(pairs), before)
+        and @evidence.has_added(before.evidence, measured, before.stall.held)
+    })
     and any round: Round {
-      round.adds_up(nudges_in(pairs))
-        and identical(round.widths, before.widths())
-        and identical(round.typical_gap, @spread.typical_gap() else 1.0)
-        and @evidence.has_added(before.evidence, round, before.stall.held)
-        and @has_stepped_by(round, before)
+      crashes = crashes_in(pairs, before.goal, round.typical_gap)
+      @is_total(round, nudges_in(pairs) + crashes, before) and @has_stepped_by(round, before)
     }
+}
+
+spec fn Search.is_total(self, round: Round, nudges: [Nudge], before: Search) -> Bool {
+  round.adds_up(nudges)
+    and identical(round.widths, before.widths())
+    and identical(round.typical_gap, @spread.typical_gap() else 1.0)
 }
 
 // Whether the settings took one step by these totals, or none if the round showed no gap.
 spec fn Search.has_stepped_by(self, round: Round, before: Search) -> Bool {
   if round.squares == 0.0 { return @move is none and identical(@point, before.point) }
 
-  noise = @spread.noise() else return false
+  noise = if @spread.nudge_gaps.size == 0 { 0.0 } else { @spread.noise() else 0.0 }
   size = if before.goal == :maximize { before.step_size() } else { -before.step_size() }
   round.widths.size == before.settings.size
     and identical(@move else @point, before.point.moved(before.settings, round.steps(size, noise)))
@@ -206,14 +210,29 @@ spec fn nudges_in(pairs: [Scored]) -> [Nudge] {
   last = pairs.last() else return []
   earlier = nudges_in(pairs[..pairs.size - 1])
   :nudge(signs) = last.plan else return earlier
-  earlier + [Nudge { signs, difference: lead(last) }]
+  difference = lead(last) else return earlier
+  earlier + [Nudge { signs, difference }]
+}
+
+// The nudges that had a crash, each as a loss for the crashed side by `gap`, or a tie if both did.
+spec fn crashes_in(pairs: [Scored], goal: Goal, gap: F64) -> [Nudge] {
+  last = pairs.last() else return []
+  earlier = crashes_in(pairs[..pairs.size - 1], goal, gap)
+  :nudge(signs) = last.plan else return earlier
+  if lead(last) is not none { return earlier }
+
+  is_tie = last.first is :crash and last.second is :crash
+  is_first_higher = (last.first is :crash) == (goal == :minimize)
+  earlier
+    + [Nudge { signs, difference: if is_tie { 0.0 } else if is_first_higher { gap } else { -gap } }]
 }
 
 spec fn nudge_gaps_after(pairs: [Scored], gaps: [F64]) -> [F64] {
   last = pairs.last() else return gaps
   earlier = nudge_gaps_after(pairs[..pairs.size - 1], gaps)
-  if last.plan is :nudge(_) and lead(last) != 0.0 {
-    spread.with_gap(earlier, lead(last), 32)
+  difference = lead(last) else return earlier
+  if last.plan is :nudge(_) and difference != 0.0 {
+    spread.with_gap(earlier, difference, 32)
   } else {
     earlier
   }
@@ -222,20 +241,22 @@ spec fn nudge_gaps_after(pairs: [Scored], gaps: [F64]) -> [F64] {
 spec fn repeat_gaps_after(pairs: [Scored], gaps: [F64]) -> [F64] {
   last = pairs.last() else return gaps
   earlier = repeat_gaps_after(pairs[..pairs.size - 1], gaps)
-  if last.plan is :nudge(_) { earlier } else { spread.with_gap(earlier, lead(last), 9) }
+  difference = lead(last) else return earlier
+  if last.plan is :nudge(_) { earlier } else { spread.with_gap(earlier, difference, 9) }
 }
 
-spec fn lead(pair: Scored) -> F64 {
-  (pair.first - pair.second).clamp(-F64.max_value(), F64.max_value())
+// Is none if either trial crashed.
+spec fn lead(pair: Scored) -> F64? {
+  (:real(first), :real(second)) = (pair.first, pair.second) else return none
+  (first - second).clamp(-F64.max_value(), F64.max_value())
 }
 
 // Acts on a finished round.
 pub fn Search.learn(edit self, pairs: [Scored]) -> Outcome {
   proved require @is_full_round(pairs)
   claim if old @move is none { result is :stayed | :moved } else { result is :kept | :undone }
-  claim if old @move is not none and old @spread.noise() is some(noise) {
-    (result == :undone)
-      == loses_by_over(@goal, pairs[0].first, pairs[0].second, @options.tolerance * noise)
+  claim if old @move is not none {
+    (result == :undone) == (old self).rejects(pairs[0].first, pairs[0].second)
   }
 
   claim (result == :moved) == (@move is not none)
@@ -270,10 +291,16 @@ fn Search.is_release_due(self) -> Bool {
     or (@stall.holds_any() and not @widths().any(width => width > 0.0))
 }
 
-fn Search.judge(edit self, moved: F64, previous: F64) -> Outcome {
+fn Search.judge(edit self, moved: Score, previous: Score) -> Outcome {
   move = @move.take() else panic("there's a move to judge")
-  noise = @spread.noise() else panic("the first round has repeats")
-  if is_harmful(@goal, moved, previous, @options.tolerance * noise) {
+  allowance = @options.tolerance * (@spread.noise() else 0.0)
+  has_failed = match (moved, previous) {
+    (:crash, _) => true
+    (:real(_), :crash) => false
+    (:real(score), :real(other)) => is_harmful(@goal, score, other, allowance)
+  }
+
+  if has_failed {
     @age += undo_aging
     @stall.undo_move()
     return :undone
@@ -284,8 +311,15 @@ fn Search.judge(edit self, moved: F64, previous: F64) -> Outcome {
   :kept
 }
 
+// Whether a move with these scores fails its confirmation.
+pub spec fn Search.rejects(self, moved: Score, previous: Score) -> Bool {
+  :real(score) = moved else return true
+  :real(other) = previous else return false
+  loses_by_over(@goal, score, other, @options.tolerance * (@spread.noise() else 0.0))
+}
+
 // Whether a score is worse than another by more than a margin.
-pub spec fn loses_by_over(goal: Goal, score: F64, other: F64, margin: F64) -> Bool {
+spec fn loses_by_over(goal: Goal, score: F64, other: F64, margin: F64) -> Bool {
   if goal == :maximize { other - margin > score } else { other + margin < score }
 }
 
@@ -318,15 +352,15 @@ fn Search.propose(edit self, pairs: [Scored]) -> Outcome {
   for at, pair in pairs {
     invariant identical(nudges, nudges_in(pairs[..at]))
     invariant every nudge in nudges { nudge.signs.size == @settings.size }
-    invariant nudges.size + pairs[..at].count(done => done.plan is :repeat) == at
-    invariant @spread.repeat_gaps.size > 0 or (@rounds == 0 and nudges.size == at)
+    invariant nudges.size + pairs[..at].count(done => done.plan is :repeat) <= at
     invariant identical(@spread.nudge_gaps, nudge_gaps_after(pairs[..at], old @spread.nudge_gaps))
     invariant identical(
       @spread.repeat_gaps,
       repeat_gaps_after(pairs[..at], old @spread.repeat_gaps),
     )
 
-    difference = slopes.difference(pair.first, pair.second)
+    (:real(first), :real(second)) = (pair.first, pair.second) else continue
+    difference = slopes.difference(first, second)
     if pair.plan is :nudge(signs) {
       @spread.add_nudge(difference)
       nudges.push(Nudge { signs, difference })
@@ -335,15 +369,21 @@ fn Search.propose(edit self, pairs: [Scored]) -> Outcome {
     }
   }
 
-  // There's no typical gap while every pair has tied, but then any unit gives slopes of 0.
-  round = Round.of(nudges, @widths(), @spread.typical_gap() else 1.0)
-  @evidence.add(round, @stall.held)
+  // There's no typical gap while every nudge has tied or crashed, but then any unit will do.
+  typical_gap = @spread.typical_gap()
+  unit = typical_gap else 1.0
+  widths = @widths()
+  @evidence.add(Round.of(nudges, widths, unit), @stall.held)
   @rounds += 1
+
+  // Crashes steer the move, and that alone.
+  round = Round.of(nudges + crashed_nudges(pairs, @goal, unit), widths, unit)
 
   // The nudges mustn't shrink on a plateau, where they're already too small to show anything.
   if round.squares == 0.0 { return :stayed }
 
-  noise = @spread.noise() else panic("the first round has repeats")
+  // Noise is weighed against the typical gap, and would mean nothing beside a made-up unit.
+  noise = if typical_gap is none { 0.0 } else { @spread.noise() else 0.0 }
   size = if @goal == :maximize { @step_size() } else { -@step_size() }
   move = @point.moved(@settings, round.steps(size, noise))
   @age += 1
@@ -358,4 +398,26 @@ fn Search.propose(edit self, pairs: [Scored]) -> Outcome {
   @move = move
   @stall.add_move(round.rises)
   :moved
+}
+
+// Returns the nudges that had a crash, scored so that a crash loses by `gap`, and ties with
+// another.
+fn crashed_nudges(pairs: [Scored], goal: Goal, gap: F64) -> List<Nudge> {
+  claim identical(result, crashes_in(pairs, goal, gap))
+
+  loss = if goal == :minimize { gap } else { -gap }
+  var nudges = List<Nudge>()
+  for pair in pairs {
+    :nudge(signs) = pair.plan else continue
+    difference = match (pair.first, pair.second) {
+      (:real(_), :real(_)) => continue
+      (:crash, :real(_)) => loss
+      (:real(_), :crash) => -loss
+      (:crash, :crash) => 0.0
+    }
+
+    nudges.push(Nudge { signs, difference })
+  }
+
+  nudges
 }

@@ -90,6 +90,5 @@ pub fn Round.steps(self, size: F64, noise: F64) -> List<F64> {
 // nothing once it's capped as an outlier.
 pub fn difference(first: F64, second: F64) -> F64 { saturated(first - second) }
 
-// Callers may score a crash as the largest float. An infinity would go on to turn averages into
-// NaN.
+// A score may be as large as a float can be. An infinity would go on to turn averages into NaN.
 pub fn saturated(number: F64) -> F64 { number.clamp(-F64.max_value(), F64.max_value()) }

@@ -1,5 +1,5 @@
-// How far apart the two scores of a pair typically fall. Quartiles are used throughout, so that the
-// score of a crashed trial doesn't set the scale for all the others.
+// How far apart the two scores of a pair typically fall. Quartiles are used throughout, so that one
+// wild score doesn't set the scale for all the others.
 
 // Only this many of the latest gaps count, since gaps change as the settings improve.
 const nudge_memory = 32

@@ -3,9 +3,9 @@
 import knobs { Entry, Options, Outcome, Setting, Side, Tuner, Values }
 import random
 
-// Reports a score, or for none a crash, as README.md advises.
+// Reports a score, or for none a crash.
 pub fn report_trial(edit tuner: Tuner, id: Int, side: Side, score: F64?) -> Outcome {
-  tuner.report(id, side, score else 1e9)
+  if score is some(real) { tuner.report(id, side, real) } else { tuner.report_crash(id, side) }
 }
 
 // Runs a number of pairs, and returns the tuner. A cost of none is a crash.
