@@ -3,6 +3,7 @@
 
 import knobs { Goal, Options, Outcome, Pair, Purpose, Setting, Side, Tuner, Values }
 import random
+import ./helpers { report_trial }
 
 data Dial { name: Text, low: F64, high: F64, start: F64, nudge: F64 }
 
@@ -12,8 +13,15 @@ const dials: List<Dial> = [
   Dial { name: "c", low: 2.0, high: 7.0, start: 2.0, nudge: 0.02 },
 ]
 
-// A pair, as the caller who ran it knows it.
-data Run { pair: Pair, signs: List<Bool>, first: F64, second: F64 }
+// A pair, as the caller who ran it knows it. A score of none is a crash.
+data Run { pair: Pair, signs: List<Bool>, first: F64?, second: F64? }
+
+// How many more times the second trial crashed than the first.
+fn Run.extra_crashes(self) -> F64 {
+  (if @second is none { 1.0 } else { 0.0 }) - if @first is none { 1.0 } else { 0.0 }
+}
+
+fn Run.difference(self) -> F64? { (try @first) - (try @second) }
 
 // A nudge's gap after it has been capped, the typical gap that it was capped by, and the dials that
 // were held in it.
@@ -86,13 +94,15 @@ fn total(nudges: [Counted], part: fn(Counted) -> F64) -> F64 {
 
 // The nudges that count in a dial's slope and p-value.
 fn evidence_in(round: [Counted], dial: Dial) -> List<Counted> {
-  round.filter(nudge => not nudge.held.has(dial.name))
+  round.filter(nudge => not nudge.held.has(dial.name) and nudge.run.difference() is not none)
 }
 
-// How much higher the trials with a dial nudged up scored, in typical gaps.
+// How much higher the trials with a dial nudged up scored, in typical gaps. Rounding can decide
+// between two equal pulls, so this rounds as the tuner does: it caps last, and adds crashes last.
 fn rise(nudges: [Counted], index: Int) -> F64 {
-  total(nudges, nudge => {
-    if nudge.run.signs[index] { nudge.gap / nudge.typical } else { -nudge.gap / nudge.typical }
+  total(nudges.sorted_by(nudge => nudge.run.difference() is none), nudge => {
+    gaps = ((nudge.run.difference() else nudge.gap) / nudge.typical).clamp(-3.0, 3.0)
+    if nudge.run.signs[index] { gaps } else { -gaps }
   })
 }
 
@@ -117,15 +127,19 @@ fn Model.p_value(self, index: Int) -> F64 {
 
 fn Model.finish_round(edit self, runs: [Run]) -> Outcome {
   for run in runs {
-    gap = (run.first - run.second).abs()
+    gap = (run.difference() else continue).abs()
     if run.pair.purpose == :repeat { @repeat_gaps.push(gap) }
     if run.pair.purpose == :nudge and gap > 0.0 { @untied_gaps.push(gap) }
   }
 
   typical = quantile(@untied_gaps.last_items(32), 0.75) else 1.0
+  direction = if @goal == :maximize { 1.0 } else { -1.0 }
   nudges = runs.filter(run => run.pair.purpose == :nudge).map(run => Counted {
     run,
-    gap: (run.first - run.second).clamp(-3.0 * typical, 3.0 * typical),
+    gap: (run.difference() else direction * typical * run.extra_crashes()).clamp(
+      -3.0 * typical,
+      3.0 * typical,
+    ),
     typical,
     held: @held,
   })
@@ -133,8 +147,7 @@ fn Model.finish_round(edit self, runs: [Run]) -> Outcome {
   @rounds.push(nudges)
   if nudges.all(nudge => nudge.gap == 0.0) { return :stayed }
 
-  noise = @noise() else panic("the first round has repeats")
-  direction = if @goal == :maximize { 1.0 } else { -1.0 }
+  noise = if @untied_gaps.is_empty() { 0.0 } else { @noise() else 0.0 }
   moved = List.filled_by(dials.size, i => {
     pull = total(nudges, nudge => nudge.gap * nudge.lead(dials[i]) / 2.0) / F64(nudges.size)
     step = direction * @step_size() * pull / (typical + noise)
@@ -153,9 +166,8 @@ fn Model.finish_round(edit self, runs: [Run]) -> Outcome {
 
 fn Model.finish_confirmation(edit self, run: Run) -> Outcome {
   moved = @move.take() else panic("there's a move to confirm")
-  noise = @noise() else panic("the first round has repeats")
-  loss = if @goal == :maximize { run.second - run.first } else { run.first - run.second }
-  if loss > @options.tolerance * noise {
+  loss = run.difference().map(lead => if @goal == :maximize { -lead } else { lead })
+  if run.first is none or (loss else 0.0) > @options.tolerance * (@noise() else 0.0) {
     @moves += 3
     @row.push(@rounds[@rounds.size - 1])
     if @row.size >= 3 { @hold_one() }
@@ -216,7 +228,7 @@ fn expect_agreement(tuner: Tuner, model: Model) {
 }
 
 // Hands out a whole round and chooses its scores. Some pairs get one score and are then abandoned.
-fn hand_out(edit tuner: Tuner, model: Model, edit rng: random.Rng) -> List<Run> {
+fn hand_out(edit tuner: Tuner, model: Model, crash_rate: F64, edit rng: random.Rng) -> List<Run> {
   var runs = List<Run>()
   loop {
     signs = dials.map(_ => rng.chance(0.5))
@@ -229,19 +241,25 @@ fn hand_out(edit tuner: Tuner, model: Model, edit rng: random.Rng) -> List<Run> 
     effect = if pair.purpose == :nudge and signs[0] { 1.0 } else { 0.0 }
     gap = if rng.chance(0.15) { 0.0 } else { effect + rng.normal() }
     outlier = if rng.chance(0.05) { 100.0 * rng.normal() } else { 0.0 }
-    runs.push(Run { pair, signs, first: score + gap, second: score + outlier })
+    runs.push(Run {
+      pair,
+      signs,
+      first: if rng.chance(crash_rate) { none } else { score + gap },
+      second: if rng.chance(crash_rate) { none } else { score + outlier },
+    })
 
     if rng.chance(0.1) {
       lost = runs.remove(rng.below(runs.size))
-      expect tuner.report(lost.pair.id, Side.all[rng.below(2)], 1e6) == :recorded
+      stray: F64? = if rng.chance(crash_rate) { none } else { 1e6 }
+      expect report_trial(edit tuner, lost.pair.id, Side.all[rng.below(2)], stray) == :recorded
       tuner.abandon(lost.pair.id)
     }
   }
 }
 
-// Reports a round's scores in any order, and each a second time with another value.
+// Reports a round's scores in any order, and each again with another value and as a crash.
 fn report_all(edit tuner: Tuner, runs: [Run], edit rng: random.Rng) -> Outcome {
-  var scores = List<(Int, Side, F64)>(), outcome = Outcome.recorded
+  var scores = List<(Int, Side, F64?)>(), outcome = Outcome.recorded
   for run in runs {
     scores.push((run.pair.id, :first, run.first))
     scores.push((run.pair.id, :second, run.second))
@@ -250,8 +268,9 @@ fn report_all(edit tuner: Tuner, runs: [Run], edit rng: random.Rng) -> Outcome {
   rng.shuffle(edit scores)
   for (id, side, score) in scores {
     expect outcome == :recorded
-    outcome = tuner.report(id, side, score)
+    outcome = report_trial(edit tuner, id, side, score)
     expect tuner.report(id, side, 1e6) fails :not_awaited(_)
+    expect tuner.report_crash(id, side) fails :not_awaited(_)
   }
 
   outcome
@@ -264,10 +283,12 @@ const option_sets: List<Options> = [
 ]
 
 test "the tuner agrees with a plain model, which counts each pair once" (seed: u32, goal: Goal) {
+  set_time_limit(120s)
   settings = dials.map(dial => {
     Setting.real(dial.name, dial.low, dial.high, dial.start, nudge: dial.nudge)
   })
 
+  crash_rate = each(0.0, 0.2, 0.7)
   for options in option_sets {
     var tuner = Tuner.new(settings, goal, options), rng = random.new(seed)
     var model = Model { goal, options, confirmed: dials.map(dial => dial.start) }
@@ -275,7 +296,7 @@ test "the tuner agrees with a plain model, which counts each pair once" (seed: u
     // This is long enough for the oldest repeats and nudges to be forgotten.
     while model.rounds.size < 44 {
       expect_agreement(tuner, model)
-      runs = hand_out(edit tuner, model, edit rng)
+      runs = hand_out(edit tuner, model, crash_rate, edit rng)
       purposes = runs.map(run => run.pair.purpose)
       expect purposes.sorted_by(purpose => Int(purpose)) == model.purposes()
 

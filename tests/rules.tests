@@ -2,6 +2,7 @@
 
 import knobs { Goal, Influence, Options, Outcome, Setting, Side, Tuner, Values }
 import random
+import ./helpers { report_trial }
 
 fn awkward_settings() -> List<Setting> {
   [
@@ -26,7 +27,9 @@ fn expect_in_bounds(values: Values, settings: [Setting]) {
   }
 }
 
-const odd_scores: List<F64> = [
+// None is a crash.
+const odd_scores: List<F64?> = [
+  none,
   0.0,
   5e-324,
   1e300,
@@ -46,7 +49,7 @@ fn view(tuner: Tuner) -> View {
 
 type Percent = Int where 0 <= it <= 100
 
-test "the rules hold through late, repeated, lost and absurd scores" (
+test "the rules hold through crashes, and late, repeated, lost and absurd scores" (
   seed: u32,
   goal: Goal,
   odd: Percent,
@@ -89,17 +92,17 @@ test "the rules hold through late, repeated, lost and absurd scores" (
       }
       else => {
         side = Side.all[rng.below(2)]
-        score = if rng.below(100) < odd {
+        score: F64? = if rng.below(100) < odd {
           odd_scores[rng.below(odd_scores.size)]
         } else {
           rng.normal()
         }
 
-        if owed.has((id, side)) and score.is_finite() {
-          outcome = tuner.report(id, side, score)
+        if owed.has((id, side)) and (score else 0.0).is_finite() {
+          outcome = report_trial(edit tuner, id, side, score)
           _ = owed.swap_remove((id, side))
         } else {
-          expect tuner.report(id, side, score) fails _
+          expect report_trial(edit tuner, id, side, score) fails _
         }
       }
     }
@@ -118,25 +121,28 @@ test "the rules hold through late, repeated, lost and absurd scores" (
 }
 
 // Hands out each whole round at once, and reports its scores in an order that the seed chooses.
-fn run_in_parallel(order_seed: Int) -> View {
+fn run_in_parallel(order_seed: Int, crash_rate: F64) -> View {
   settings = awkward_settings()
   var tuner = Tuner.new(settings, :maximize), rng = random.new(1), order = random.new(order_seed)
   for _ in 0..30 {
-    var scores = List<(Int, Side, F64)>()
+    var scores = List<(Int, Side, F64?)>()
     while tuner.next_pair(settings.map(_ => rng.chance(0.5))) is some(pair) {
-      scores.push((pair.id, :first, pair.first.real("plain") + rng.normal()))
-      scores.push((pair.id, :second, pair.second.real("plain") + rng.normal()))
+      for (side, values) in [(Side.first, pair.first), (Side.second, pair.second)] {
+        score = values.real("plain") + rng.normal()
+        scores.push((pair.id, side, if rng.chance(crash_rate) { none } else { score }))
+      }
     }
 
     order.shuffle(edit scores)
-    for (id, side, score) in scores { _ = tuner.report(id, side, score) }
+    for (id, side, score) in scores { _ = report_trial(edit tuner, id, side, score) }
   }
 
   view(tuner)
 }
 
 test "the order in which workers finish makes no difference" {
-  expect run_in_parallel(each(1..5)) == run_in_parallel(0)
+  crash_rate = each(0.0, 0.3)
+  expect run_in_parallel(each(1..5), crash_rate) == run_in_parallel(0, crash_rate)
 }
 
 test "a tuner with no settings stays put" {
