@@ -59,6 +59,12 @@ pub type Tuner { search: Search, ledger: Ledger }
   // It has never learned from more pairs than the caller was given and has finished.
   claim @search.rounds * @search.options.pairs_per_move + @ledger.slots.size < @ledger.next_id
 
+  // No setting is held for good: every 20th round holds none, and has_counted counts each round.
+  claim if @search.rounds % 20 == 0 { not @search.stall.holds_any() }
+
+  // While any setting is held, another can still be nudged.
+  claim if @search.stall.holds_any() { @search.can_nudge() }
+
   // Nothing but a score or a crash changes the settings, or anything else that has been learned.
   claim every method except [report, report_crash, record] { identical(@search, old @search) }
   claim every method { @search.has_declarations_of(old @search) }
@@ -131,6 +137,20 @@ pub fn Tuner.next_pair(edit self, signs: [Bool]) -> Pair? fails WrongSignCount {
     pair.first.vary_wholes(pair.second, @search.settings, @search.stall.held)
   }
 
+  // A held setting has its current value in both trials, and some other setting doesn't.
+  claim if succeeds and result is some(pair) and pair.purpose == :nudge {
+    every i, is_held in @search.stall.held {
+      if is_held {
+        identical(pair.first.entries[i], @current().entries[i])
+          and identical(pair.second.entries[i], @current().entries[i])
+      }
+    }
+  }
+
+  claim if succeeds and result is some(pair) and pair.purpose == :nudge {
+    if @search.stall.holds_any() { not identical(pair.first, pair.second) }
+  }
+
   // A move is followed by its confirmation, which sets it against the settings from before it.
   claim if succeeds and result is some(pair) {
     (pair.purpose == :confirm) == (@search.move is not none)
@@ -176,6 +196,11 @@ pub fn Tuner.report_crash(edit self, id: Int, side: Side) -> Outcome fails Repor
 }
 
 fn Tuner.record(edit self, id: Int, side: Side, score: Score) -> Outcome fails ReportError {
+  claim never panics
+  claim succeeds == ((old self).awaits(id, side) and score.is_valid())
+  claim if fails { identical(self, old self) }
+  claim if succeeds { @has_taken(id, side, score, result, old self) }
+
   @ledger.record(id, side, score)
   if @search.has_room(@ledger.slots.size) or not @ledger.is_scored() { return :recorded }
   pairs = @ledger.take_all()
@@ -197,6 +222,7 @@ spec fn Tuner.has_taken(
     and @has_counted(id, side, score, outcome, before)
     and @has_settings_for(outcome, before)
     and @has_judged(id, side, score, outcome, before)
+    and @is_unharmed_by_crashes(id, side, score, outcome, before)
 }
 
 // While any other score is missing, nothing is learned.
@@ -222,8 +248,10 @@ spec fn Tuner.has_counted(
     :recorded =>
       identical(@search, before.search) and @ledger.has_recorded(id, side, score, before.ledger)
     :stayed | :moved => @ledger.slots.size == 0
+      and @search.rounds == before.search.rounds + 1
       and @search.has_counted(before.ledger.completed_by(score), before.search)
     :kept | :undone => @ledger.slots.size == 0
+      and @search.rounds == before.search.rounds
       and identical(@search.spread, before.search.spread)
       and identical(@search.evidence, before.search.evidence)
   }
@@ -256,6 +284,27 @@ spec fn Tuner.has_judged(
   earlier = (slot.first else slot.second) else return outcome == :recorded
   (moved, previous) = if side == :first { (score, earlier) } else { (earlier, score) }
   outcome == if before.search.rejects(moved, previous) { :undone } else { :kept }
+}
+
+// A move whose own trial crashed is never kept, and a round with a crash in every pair measures
+// nothing.
+spec fn Tuner.is_unharmed_by_crashes(
+  self,
+  id: Int,
+  side: Side,
+  score: Score,
+  outcome: Outcome,
+  before: Tuner,
+) -> Bool {
+  if outcome == :recorded { return true }
+
+  slot = before.ledger.slots.get(id) else return false
+  has_first_crashed = slot.first is some(:crash) or (side == :first and score is :crash)
+  (if slot.plan is :confirm and has_first_crashed { identical(@current(), before.confirmed()) })
+    and if search.all_crashed(before.ledger.completed_by(score)) {
+      identical(@search.spread, before.search.spread)
+        and identical(@search.evidence, before.search.evidence)
+    }
 }
 
 // Gives up on a pair whose scores won't both arrive. It has no effect on the settings, and
@@ -305,6 +354,10 @@ pub fn Tuner.confirmed(self) -> Values {
 // The names of the settings that are being held still to get out of a stall, in the order declared.
 pub fn Tuner.held(self) -> List<Text> {
   claim never panics
+  claim every name: Text {
+    result.has(name)
+      == any i, declared in @search.settings { declared.name == name and @search.stall.held[i] }
+  }
 
   var names = List<Text>()
   for i, declared in @search.settings {

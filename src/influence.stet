@@ -77,7 +77,9 @@ spec fn Tally.has_added(self, before: Tally, round: Round, index: Int) -> Bool {
 
 pub fn Evidence.add(edit self, round: Round, held: [Bool]) {
   proved require round.widths.size == @size(), held.size == @size()
+  proved require round.pairs >= 0, @has_at_most((1 << 56) - round.pairs)
   claim @has_added(old self, round, held)
+  claim if round.pairs == 0 { identical(self, old self) }
 
   // Every nudge of a round may have had a crash, and then there's nothing to average.
   if round.pairs == 0 { return }
@@ -88,6 +90,8 @@ pub fn Evidence.add(edit self, round: Round, held: [Bool]) {
 }
 
 fn Tally.add(edit self, round: Round, index: Int) {
+  proved require 0 <= index < round.widths.size, 0 <= round.pairs <= (1 << 56) - @pairs
+
   @pairs += round.pairs
   @squares += round.squares
   share = F64(round.pairs) / F64(@pairs)

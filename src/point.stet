@@ -74,6 +74,7 @@ pub fn Point.moved(self, settings: [Setting], steps: [F64]) -> Point {
 fn bracket(setting: Setting, position: F64, is_held: Bool, reach: F64) -> Bracket {
   claim setting.allows(result.lower) and setting.allows(result.upper)
   claim if setting.is_free_whole() and not is_held { result.lower != result.upper }
+  claim if result.width > 0.0 { not identical(result.lower, result.upper) }
 
   if is_held {
     value = setting.value_at(position)

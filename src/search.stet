@@ -162,6 +162,7 @@ pub fn Search.trials(self, plan: Plan) -> (Values, Values) {
   proved require if plan is :nudge(signs) { signs.size == @settings.size }
   claim result.0.fit(@settings) and result.1.fit(@settings)
   claim if plan is :nudge(_) { result.0.vary_wholes(result.1, @settings, @stall.held) }
+  claim if plan is :nudge(_) and @can_nudge() { not identical(result.0, result.1) }
 
   match plan {
     :repeat => (@current(), @current())
@@ -245,6 +246,10 @@ spec fn repeat_gaps_after(pairs: [Scored], gaps: [F64]) -> [F64] {
   if last.plan is :nudge(_) { earlier } else { spread.with_gap(earlier, difference, 9) }
 }
 
+pub spec fn all_crashed(pairs: [Scored]) -> Bool {
+  every pair in pairs { pair.first is :crash or pair.second is :crash }
+}
+
 // Is none if either trial crashed.
 spec fn lead(pair: Scored) -> F64? {
   (:real(first), :real(second)) = (pair.first, pair.second) else return none
@@ -253,7 +258,7 @@ spec fn lead(pair: Scored) -> F64? {
 
 // Acts on a finished round.
 pub fn Search.learn(edit self, pairs: [Scored]) -> Outcome {
-  proved require @is_full_round(pairs)
+  proved require @is_full_round(pairs), @rounds * @options.pairs_per_move + pairs.size <= 1 << 56
   claim if old @move is none { result is :stayed | :moved } else { result is :kept | :undone }
   claim if old @move is not none {
     (result == :undone) == (old self).rejects(pairs[0].first, pairs[0].second)
@@ -268,6 +273,10 @@ pub fn Search.learn(edit self, pairs: [Scored]) -> Outcome {
   }
 
   claim if old @move is none { @has_counted(pairs, old self) }
+  claim if all_crashed(pairs) {
+    identical(@spread, old @spread) and identical(@evidence, old @evidence)
+  }
+
   claim @rounds == old @rounds + if old @move is none { 1 } else { 0 }
   claim if old @move is not none {
     identical(@spread, old @spread) and identical(@evidence, old @evidence)
@@ -284,12 +293,13 @@ pub fn Search.learn(edit self, pairs: [Scored]) -> Outcome {
   outcome
 }
 
-// It isn't enough to count the free settings, since one may be pinned, or its nudge may have become
-// too small to change it.
 fn Search.is_release_due(self) -> Bool {
-  @rounds % rounds_per_release == 0
-    or (@stall.holds_any() and not @widths().any(width => width > 0.0))
+  @rounds % rounds_per_release == 0 or (@stall.holds_any() and not @can_nudge())
 }
+
+// Whether a nudge would try any setting at two values. It isn't enough that one is free, since it
+// may be pinned, or its nudge may have become too small to change it.
+pub fn Search.can_nudge(self) -> Bool { @widths().any(width => width > 0.0) }
 
 fn Search.judge(edit self, moved: Score, previous: Score) -> Outcome {
   move = @move.take() else panic("there's a move to judge")
@@ -338,6 +348,7 @@ fn is_harmful(goal: Goal, moved: F64, previous: F64, allowance: F64) -> Bool {
 
 fn Search.propose(edit self, pairs: [Scored]) -> Outcome {
   proved require @move is none, @is_full_round(pairs)
+  proved require (@rounds + 1) * @options.pairs_per_move <= 1 << 56
   claim result is :stayed | :moved
   claim if result == :moved {
     @move is not none and identical(@point, old @point)
@@ -347,10 +358,14 @@ fn Search.propose(edit self, pairs: [Scored]) -> Outcome {
 
   claim @has_counted(pairs, old self)
   claim @rounds == old @rounds + 1
+  claim if all_crashed(pairs) {
+    identical(@spread, old @spread) and identical(@evidence, old @evidence)
+  }
 
   var nudges = List<Nudge>()
   for at, pair in pairs {
     invariant identical(nudges, nudges_in(pairs[..at]))
+    invariant if all_crashed(pairs) { nudges.size == 0 and identical(@spread, old @spread) }
     invariant every nudge in nudges { nudge.signs.size == @settings.size }
     invariant nudges.size + pairs[..at].count(done => done.plan is :repeat) <= at
     invariant identical(@spread.nudge_gaps, nudge_gaps_after(pairs[..at], old @spread.nudge_gaps))
@@ -404,6 +419,11 @@ fn Search.propose(edit self, pairs: [Scored]) -> Outcome {
 // another.
 fn crashed_nudges(pairs: [Scored], goal: Goal, gap: F64) -> List<Nudge> {
   claim identical(result, crashes_in(pairs, goal, gap))
+  claim every nudge in result {
+    any pair in pairs {
+      pair.plan is :nudge(signs) and signs.size == nudge.signs.size
+    }
+  }
 
   loss = if goal == :minimize { gap } else { -gap }
   var nudges = List<Nudge>()

@@ -34,6 +34,8 @@ pub fn Stall.keep_move(edit self) {
 // Once the row is long enough, holds the free setting that has pulled hardest in it. A setting that
 // spoils every move does so steadily, while the others' pulls are mostly chance and cancel out.
 pub fn Stall.undo_move(edit self) {
+  proved require @undone < Int.max_value()
+
   @undone += 1
   if @undone < patience { return }
 
