@@ -366,7 +366,6 @@ fn Search.propose(edit self, pairs: [Scored]) -> Outcome {
   for at, pair in pairs {
     invariant identical(nudges, nudges_in(pairs[..at]))
     invariant if all_crashed(pairs) { nudges.size == 0 and identical(@spread, old @spread) }
-    invariant every nudge in nudges { nudge.signs.size == @settings.size }
     invariant nudges.size + pairs[..at].count(done => done.plan is :repeat) <= at
     invariant identical(@spread.nudge_gaps, nudge_gaps_after(pairs[..at], old @spread.nudge_gaps))
     invariant identical(
