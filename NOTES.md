@@ -36,7 +36,7 @@ None.
   quartile falls between two gaps, it's the lower one.
 - After n moves, steps have shrunk by (1 + n/20)^0.602 and nudges by (1 + n/20)^0.101. A move that
   was undone counts as four, and one that changed no value still counts as one.
-- A round in which every pair ties moves nothing and shrinks nothing.
+- A round in which every nudge ties moves nothing and shrinks nothing.
 - A nudge stops at a bound, so near one the two trials aren't equally far from the current value.
 - A real setting isn't tuned if its nudge is too small to change its value as a float.
 - A whole setting is always tried at two different values, unless it's held or its bounds are equal.
@@ -46,7 +46,7 @@ None.
   upper trial's score minus its lower's, in typical gaps and at most 3 either way for each nudge. The
   pull's direction is ignored, a tie goes to the first declared, and a pull of 0 is never held.
 - A move that's kept, or that changes no value, ends the row but releases nothing. A round in which
-  every pair ties has no move, and leaves the row as it is.
+  every nudge ties has no move, and leaves the row as it is.
 - All the held settings are released, and the row starts afresh, after every 20th round of the run
   (its move is in no row), and whenever no free setting can be tried at two values.
 - A held setting has its current value in both trials, even if it's whole, and doesn't move. Those

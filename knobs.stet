@@ -59,7 +59,7 @@ pub type Tuner { search: Search, ledger: Ledger }
   // It has never learned from more pairs than the caller was given and has finished.
   claim @search.rounds * @search.options.pairs_per_move + @ledger.slots.size < @ledger.next_id
 
-  // No setting is held for good: every 20th round holds none, and has_counted counts each round.
+  // No setting is held for good: after every 20th round comes one that holds none.
   claim if @search.rounds % 20 == 0 { not @search.stall.holds_any() }
 
   // While any setting is held, another can still be nudged.

@@ -62,7 +62,7 @@ test "the unit of the scores makes no difference" {
   expect scaled.current() == plain.current()
 }
 
-test "an occasional crash, scored as the worst possible, doesn't spoil the result" {
+test "an occasional score that's the worst possible doesn't spoil the result" {
   tuner = tune(dials(10), 1000, each(0..4), (values, edit rng) => {
     if rng.chance(0.03) { F64.max_value() } else { bowl(values, 10) + 0.1 * rng.normal() }
   })
