@@ -4,7 +4,8 @@
 None.
 
 ## Rules that must always hold
-1. No trial, and no current setting, is ever outside the bounds that I declared.
+1. No trial, and no current setting, is ever outside the bounds that I declared. After a revision,
+   those are the new ones.
 2. My whole-number settings always get whole values.
 3. A pair changes nothing until both of its scores have arrived.
 4. No pair counts twice, however often or late I report it.
@@ -14,6 +15,9 @@ None.
 8. No setting is held for good, and the settings that could move are never all held.
 9. A move whose own confirmation trial crashes leaves me with exactly the settings that I had before.
 10. A pair with a crash never enters the noise, slopes or p-values that I'm shown.
+11. A resumed run goes on exactly as if it had never stopped, and later releases read today's saves.
+12. No text, however it was made, panics or resumes into a tuner that breaks one of these rules.
+13. A revision never changes a value that's within its new bounds.
 
 ## Other rules that a user would notice
 - A setting declares both a `scale`, linear or logarithmic, and the size of its `nudge`.
@@ -48,9 +52,23 @@ None.
 - A move that's kept, or that changes no value, ends the row but releases nothing. A round in which
   every nudge ties has no move, and leaves the row as it is.
 - All the held settings are released, and the row starts afresh, after every 20th round of the run
-  (its move is in no row), and whenever no free setting can be tried at two values.
+  (its move is in no row), whenever no free setting can be tried at two values, and by a revision
+  that changes anything.
 - A held setting has its current value in both trials, even if it's whole, and doesn't move. Those
   pairs don't count in its slope or p-value.
 - Equal bounds pin a setting. Two settings can't share a name.
 - A pair that has both scores can't be abandoned, and an abandoned pair's late score is refused.
 - A setting that has seemed to matter goes on doing so, even once its slope is gone.
+- A save that's cut short or has one character changed is refused. Its version is read first, so a
+  changed digit there is refused as an unknown version.
+- A save is ASCII, whatever the settings are named. It isn't secret or signed, so one that's forged
+  is accepted if its run keeps the rules above and its figures are in range.
+- A save that has used over half of the 2^56 ids is refused. No real run gets that far, and a forged
+  one could otherwise run out of ids, against rule 7.
+- A revision is accepted only between rounds, unless it differs from the run in nothing but starts.
+  A new order, a new nudge and new options are all differences. A bound of -0 is the same as one of 0.
+- Of a revision's refusals, a shared name comes first, then a change between real and whole, and then
+  a round that's under way. The first two name the first such setting in the new list.
+- A revised setting with the same bounds and scale keeps its value, evidence and added-up steps. With
+  others it keeps only its value, or takes the nearer bound. Only a new name begins at its start.
+- A revision keeps the noise, the typical gap, the ids, the count of rounds and the shrinking.
