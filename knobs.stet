@@ -3,7 +3,7 @@
 pub module
 
 import ./src/influence
-import ./src/ledger { Ledger, Score }
+import ./src/ledger { Ledger, Plan, Score }
 import ./src/search { Search }
 import ./src/setting
 import ./src/values
@@ -115,6 +115,8 @@ pub fn Tuner.next_pair(edit self, signs: [Bool]) -> Pair? fails WrongSignCount {
     pair.id == old @ledger.next_id and @awaits(pair.id, :first) and @awaits(pair.id, :second)
   }
 
+  claim if succeeds and result is some(pair) { identical(@trials(pair.id), some(pair)) }
+
   // The pair is filed under its purpose, with the caller's signs, and no other is touched.
   claim if succeeds and result is some(pair) {
     @ledger.changed_only(pair.id, old @ledger) and match @ledger.slots[pair.id].plan {
@@ -164,6 +166,26 @@ pub fn Tuner.next_pair(edit self, signs: [Bool]) -> Pair? fails WrongSignCount {
   if not @search.has_room(@ledger.slots.size) { return none }
 
   plan = @search.plan(@ledger.repeats(), signs)
+  id = @ledger.open(plan)
+  @pair_for(id, plan)
+}
+
+// Returns a pair as it was handed out, or none unless one of its scores is still owed.
+pub fn Tuner.trials(self, id: Int) -> Pair? {
+  claim never panics
+  claim (result is not none) == (@awaits(id, :first) or @awaits(id, :second))
+  claim if result is some(pair) {
+    pair.first.fit(@search.settings) and pair.second.fit(@search.settings)
+  }
+
+  if not (@awaits(id, :first) or @awaits(id, :second)) { return none }
+  @pair_for(id, @ledger.slots[id].plan)
+}
+
+// The search doesn't change while a pair is out, so its plan gives the same trials every time.
+fn Tuner.pair_for(self, id: Int, plan: Plan) -> Pair {
+  proved require if plan is :nudge(signs) { signs.size == @search.settings.size }
+
   (first, second) = @search.trials(plan)
   purpose: Purpose = match plan {
     :repeat => :repeat
@@ -171,7 +193,7 @@ pub fn Tuner.next_pair(edit self, signs: [Bool]) -> Pair? fails WrongSignCount {
     :confirm => :confirm
   }
 
-  Pair { id: @ledger.open(plan), purpose, first, second }
+  Pair { id, purpose, first, second }
 }
 
 // Records one trial's score. Scores may arrive in any order, and the last of a round ends it.

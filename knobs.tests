@@ -86,6 +86,18 @@ test "a full round waits for its scores, and an abandoned pair is replaced" {
   expect tuner.score(replacement, 30.0, 10.0) == :moved and tuner.x() == 5.0
 }
 
+test "a pair can be looked up only while one of its scores is owed" {
+  var tuner = one_knob()
+  pair = tuner.calibrate()
+  expect tuner.trials(pair.id) == pair
+  expect tuner.trials(each(-1, 0, pair.id - 1, pair.id + 1)) is none
+
+  expect tuner.report(pair.id, each(Side.all), 1.0) == :recorded
+  expect tuner.trials(pair.id) == pair
+  tuner.abandon(pair.id)
+  expect tuner.trials(pair.id) is none
+}
+
 test "an abandoned repeat is replaced by a repeat" {
   var tuner = one_knob()
   purposes = List.filled_by(6, _ => tuner.pair().purpose)

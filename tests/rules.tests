@@ -1,6 +1,6 @@
 // Calls the tuner as a careless pool of workers would, and checks the rules from the outside.
 
-import knobs { Goal, Influence, Options, Outcome, Setting, Side, Tuner, Values }
+import knobs { Goal, Influence, Options, Outcome, Pair, Setting, Side, Tuner, Values }
 import random
 import ./helpers { report_trial }
 
@@ -57,6 +57,7 @@ test "the rules hold through crashes, and late, repeated, lost and absurd scores
   settings = awkward_settings()
   var tuner = Tuner.new(settings, goal, Options { pairs_per_move: 2 }), rng = random.new(seed)
   var owed = Set<(Int, Side)>(), last_id = 0, before_move = tuner.current()
+  var handed_out = Map<Int, Pair>()
   for _ in 0..600 {
     before = view(tuner)
 
@@ -72,6 +73,7 @@ test "the rules hold through crashes, and late, repeated, lost and absurd scores
       0..=4 => if tuner.next_pair(settings.map(_ => rng.chance(0.5))) is some(pair) {
         expect pair.id > last_id
         last_id = pair.id
+        handed_out[pair.id] = pair
         expect_in_bounds(pair.first, settings)
         expect_in_bounds(pair.second, settings)
         for name in before.held {
@@ -115,6 +117,7 @@ test "the rules hold through crashes, and late, repeated, lost and absurd scores
     if outcome != :kept { expect tuner.confirmed() == before.confirmed }
 
     expect tuner.pending() == Set.of(owed.map(trial => trial.0)).keys().sorted()
+    expect tuner.trials(id) == if tuner.pending().has(id) { handed_out.get(id) } else { none }
     expect_in_bounds(tuner.current(), settings)
     expect tuner.influences().all(found => found.slope.is_finite() and 0.0 <= found.p_value <= 1.0)
   }
