@@ -2,6 +2,8 @@
 
 pub module
 
+import bytes { Bytes }
+import ./src/envelope
 import ./src/influence
 import ./src/ledger { Ledger, Plan, Score }
 import ./src/search { Search }
@@ -26,6 +28,7 @@ pub type StepSize = search.StepSize
 pub type Tolerance = search.Tolerance
 pub type Outcome = search.Outcome
 pub type Influence = influence.Influence
+pub type ResumeError = envelope.ResumeError
 
 pub type Purpose =
   // Both trials have the current settings, to measure the noise.
@@ -47,7 +50,7 @@ WrongSignCount is Shown {
 }
 
 pub type Tuner { search: Search, ledger: Ledger }
-  claim setting.have_distinct_names(@search.settings)
+  claim setting.repeated_name(@search.settings) is none
 
   // It's never stuck: there's room for another pair, or a score is still to come.
   claim @search.has_room(@ledger.slots.size) or not @ledger.is_scored()
@@ -70,6 +73,9 @@ pub type Tuner { search: Search, ledger: Ledger }
   claim every method { @search.has_declarations_of(old @search) }
   claim every method { @ledger.reopens_nothing_since(old @ledger) }
 
+// A save holds every field, down through the types in src/. Reading one tests all of their claims.
+Tuner is Bytes
+
 pub fn Tuner.new(settings: [Setting], goal: Goal, options: Options = Options {}) -> Tuner
     fails BadSetting {
   claim never panics
@@ -86,18 +92,25 @@ pub fn Tuner.new(settings: [Setting], goal: Goal, options: Options = Options {})
       and every i, entry in result.current().entries { identical(entry.value, settings[i].start) }
   }
 
-  var names = Set<Text>()
-  for at, declared in settings {
-    invariant every name: Text {
-      names.has(name) == any i in 0..at { settings[i].name == name }
-    }
-
-    if not names.add(declared.name) {
-      fail BadSetting { name: declared.name, flaw: :duplicate_name }
-    }
+  if setting.repeated_name(settings) is some(name) {
+    fail BadSetting { name, flaw: :duplicate_name }
   }
 
   Tuner { search: Search.new(settings, goal, options), ledger: Ledger.new() }
+}
+
+// Returns the whole run as one line of text.
+pub fn Tuner.save(self) -> Text {
+  claim never panics
+
+  envelope.wrap(bytes.encode(self))
+}
+
+// Returns the tuner that saved this text. Whitespace around it is ignored.
+pub fn Tuner.resume(text: Str) -> Tuner fails ResumeError {
+  claim never panics
+
+  bytes.try_decode<Tuner>(envelope.unwrap(text)) else fail :impossible_run
 }
 
 // Hands out the next pair of trials, or returns none if the round has all its pairs and is waiting

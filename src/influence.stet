@@ -5,6 +5,7 @@
 // its peak can be kept, and looked at as often as the caller likes. The peak is what's wanted,
 // since a setting's slope vanishes once it has been tuned.
 
+import bytes { Bytes }
 import ./slopes { Round }
 
 const significance = 0.05
@@ -35,6 +36,8 @@ data Tally {
 }
 
 pub type Evidence { tallies: List<Tally> }
+
+pub Evidence is Bytes
 
 pub fn Evidence.new(names: [Text]) -> Evidence {
   Evidence { tallies: names.map(name => Tally { name }) }

@@ -1,5 +1,7 @@
 // The pairs that have been handed out and not yet used, with the scores that have arrived so far.
 
+import bytes { Bytes }
+
 pub type Side = first | second
 
 pub type ReportError =
@@ -32,6 +34,8 @@ pub type Ledger { pub readonly slots: Map<Int, Slot>, pub readonly next_id: Size
 
   // Once a score has arrived or been given up on, it's never awaited again.
   claim every method { @reopens_nothing_since(old self) }
+
+pub Ledger is Bytes
 
 pub spec fn Ledger.reopens_nothing_since(self, before: Ledger) -> Bool {
   @next_id >= before.next_id and every id: Int, side: Side {

@@ -1,10 +1,13 @@
 // Where all the settings stand, the opposite nudges around them, and moves from there.
 
+import bytes { Bytes }
 import ./setting { Setting, Value }
 import ./values { Entry, Values }
 
 // A whole setting's position can lie between two values, so that small steps add up.
 pub type Point { positions: List<F64> }
+
+pub Point is Bytes
 
 // The two values that a pair tries for one setting. The width is the distance between their
 // positions, after any rounding and after a bound has cut the nudge short.

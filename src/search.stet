@@ -1,6 +1,7 @@
 // Decides what each round tries, and how its scores move the settings. It only ever sees whole
 // rounds, in which every pair has both scores.
 
+import bytes { Bytes }
 import ./influence { Evidence }
 import ./ledger { Ledger, Plan, Score, Scored }
 import ./point { Point }
@@ -79,6 +80,8 @@ pub type Search {
   claim 0 <= @stall.undone <= @age
 
   claim every method { @has_declarations_of(old self) }
+
+pub Search is Bytes
 
 pub spec fn Search.has_declarations_of(self, other: Search) -> Bool {
   identical(@settings, other.settings)

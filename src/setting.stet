@@ -2,7 +2,11 @@
 // fraction of the range, so the tuner can treat all settings alike. It's measured from the start,
 // since a float is finest near 0, and so even a tiny nudge shows in the widest range.
 
+import bytes { Bytes }
+
 pub type Value = real(F64) | whole(Int)
+
+pub Value is Bytes
 
 Value is Shown {
   fn text(self) -> Text {
@@ -45,6 +49,8 @@ pub type Setting {
   pub readonly nudge: F64,
 }
   claim @allows(@start)
+
+pub Setting is Bytes
 
 // Declares a setting that may be any number from low to high.
 pub fn Setting.real(
@@ -123,6 +129,22 @@ pub spec fn have_distinct_names(settings: [Setting]) -> Bool {
   every i in 0..settings.size {
     every j in 0..i { settings[i].name != settings[j].name }
   }
+}
+
+// Returns the first name that's declared for a second time.
+pub fn repeated_name(settings: [Setting]) -> Text? {
+  claim (result is none) == have_distinct_names(settings)
+
+  var names = Set<Text>()
+  for at, declared in settings {
+    invariant every name: Text {
+      names.has(name) == any i in 0..at { settings[i].name == name }
+    }
+
+    if not names.add(declared.name) { return declared.name }
+  }
+
+  none
 }
 
 // Returns the nearest value that's allowed. A position at or beyond a bound's gives that bound.

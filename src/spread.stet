@@ -1,6 +1,8 @@
 // How far apart the two scores of a pair typically fall. Quartiles are used throughout, so that one
 // wild score doesn't set the scale for all the others.
 
+import bytes { Bytes }
+
 // Only this many of the latest gaps count, since gaps change as the settings improve.
 const nudge_memory = 32
 const repeat_memory = 9
@@ -10,6 +12,8 @@ pub type Spread {
   pub readonly repeat_gaps: List<F64> = [],
 }
   claim @nudge_gaps.size <= 32 and @repeat_gaps.size <= 9
+
+pub Spread is Bytes
 
 // The gaps with one more at the end, and no more than the latest `limit` of them.
 pub spec fn with_gap(gaps: [F64], difference: F64, limit: Size) -> [F64] {

@@ -1,6 +1,8 @@
 // Chooses settings to hold still when moves keep being undone. A move is undone as a whole, so one
 // setting whose nudges point the wrong way would otherwise stall all the others.
 
+import bytes { Bytes }
+
 // Fewer undone moves in a row than this may be bad luck.
 const patience = 3
 
@@ -12,6 +14,8 @@ pub type Stall {
   // For each setting, the total of the rises behind those moves and any that's to be confirmed.
   pulls: List<F64>,
 } where pulls.size == held.size
+
+pub Stall is Bytes
 
 pub fn Stall.new(settings: Size) -> Stall {
   Stall { held: List.filled(settings, false), pulls: List.filled(settings, 0.0) }

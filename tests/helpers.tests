@@ -1,6 +1,6 @@
 // What the tests of whole runs share.
 
-import knobs { Entry, Options, Outcome, Setting, Side, Tuner, Values }
+import knobs { Entry, Options, Outcome, Pair, Setting, Side, Tuner, Values }
 import random
 
 // Reports a score, or for none a crash.
@@ -50,4 +50,61 @@ pub fn nearly_always<E>(is_good: fn(Int) -> Bool fails E) -> Bool fails E {
   }
 
   good >= 18
+}
+
+// Saves a tuner, and returns the one that's resumed from that text.
+pub fn restarted(tuner: Tuner) -> Tuner { Tuner.resume(tuner.save()) }
+
+// Calls a tuner, and may restart it after every call.
+pub data Caller { tuner: Tuner, always_restarts: Bool }
+
+pub fn Caller.restart(edit self) { @tuner = restarted(@tuner) }
+
+fn Caller.end_call(edit self) {
+  if @always_restarts { @restart() }
+}
+
+pub fn Caller.pair(edit self, signs: [Bool]) -> Pair {
+  pair = @tuner.next_pair(signs) else panic("the round has room")
+  @end_call()
+  pair
+}
+
+// A score of none is a crash.
+pub fn Caller.report(edit self, id: Int, side: Side, score: F64?) -> Outcome {
+  outcome = report_trial(edit @tuner, id, side, score)
+  @end_call()
+  outcome
+}
+
+pub fn Caller.score(edit self, id: Int, first: F64?, second: F64?) -> Outcome {
+  expect @report(id, :first, first) == :recorded
+  @report(id, :second, second)
+}
+
+// A dial x at 0.5, whose five repeats have tied. Pairs 6 and 7 are out, and 6 has its first score.
+pub fn in_first_round(always_restarts: Bool) -> Caller {
+  tuner = Tuner.new([Setting.real("x", 0.0, 1.0, 0.5)], :minimize, Options { pairs_per_move: 2 })
+  var caller = Caller { tuner, always_restarts }
+  for _ in 0..5 {
+    expect caller.score(caller.pair([true]).id, 5.0, 5.0) == :recorded
+  }
+
+  expect caller.pair([true]).id == 6 and caller.pair([false]).id == 7
+  expect caller.report(6, :first, 6.5) == :recorded
+  caller
+}
+
+// Goes on from in_first_round, until x has moved to 0.35 and that's still to be confirmed.
+pub fn after_first_move(always_restarts: Bool) -> Caller {
+  var caller = in_first_round(always_restarts)
+  caller.restart()
+  expect caller.report(6, :second, 3.5) == :recorded and caller.score(7, 3.5, 6.5) == :moved
+  caller
+}
+
+// A pair's purpose, and one real setting's two values to four places.
+pub fn tried(pair: Pair?, name: Str = "x") -> Text {
+  found = pair else return "none"
+  "{found.purpose.name} {found.first.real(name).to_fixed(4)} {found.second.real(name).to_fixed(4)}"
 }
