@@ -110,8 +110,14 @@ pub fn Tuner.save(self) -> Text {
 pub fn Tuner.resume(text: Str) -> Tuner fails ResumeError {
   claim never panics
 
-  bytes.try_decode<Tuner>(envelope.unwrap(text)) else fail :impossible_run
+  tuner = bytes.try_decode<Tuner>(envelope.unwrap(text)) else fail :impossible_run
+  if not tuner.is_in_range() { fail :impossible_run }
+  tuner
 }
+
+// Whether its numbers are ones that a real run could have. The claims leave these out, but a forged
+// NaN would freeze a setting for good, and a forged id could leave none for the next pair.
+fn Tuner.is_in_range(self) -> Bool { @search.is_in_range() and @ledger.has_ids_to_spare() }
 
 // Hands out the next pair of trials, or returns none if the round has all its pairs and is waiting
 // for their scores. Pass a fresh, fair, random sign for each setting. Where it's true, the first

@@ -6,6 +6,7 @@
 // since a setting's slope vanishes once it has been tuned.
 
 import bytes { Bytes }
+import ./setting { Setting }
 import ./slopes { Round }
 
 const significance = 0.05
@@ -44,6 +45,21 @@ pub fn Evidence.new(names: [Text]) -> Evidence {
 }
 
 pub spec fn Evidence.size(self) -> Int { @tallies.size }
+
+// Whether each setting has a tally, under its name.
+pub spec fn Evidence.fits(self, settings: [Setting]) -> Bool {
+  @tallies.size == settings.size and every i, tally in @tallies { tally.name == settings[i].name }
+}
+
+pub fn Evidence.is_in_range(self) -> Bool {
+  @tallies.all(tally => {
+    tally.squares >= 0.0
+      and tally.squares.is_finite()
+      and tally.rise.is_finite()
+      and tally.slope.is_finite()
+      and tally.peak_log_evidence >= 0.0
+  })
+}
 
 pub spec fn Evidence.has_at_most(self, pairs: Int) -> Bool {
   every tally in @tallies { tally.pairs <= pairs }

@@ -30,7 +30,8 @@ pub data Slot { plan: Plan, first: Score? = none, second: Score? = none }
 pub data Scored { plan: Plan, first: Score, second: Score }
 
 pub type Ledger { pub readonly slots: Map<Int, Slot>, pub readonly next_id: Size }
-  claim every id, _ in @slots { id < @next_id }
+  claim every id, slot in @slots { 1 <= id < @next_id and slot.has_valid_scores() }
+  claim @next_id >= 1 and @slots.keys().is_sorted()
 
   // Once a score has arrived or been given up on, it's never awaited again.
   claim every method { @reopens_nothing_since(old self) }
@@ -83,6 +84,10 @@ pub fn Slot.score(self, side: Side) -> Score? {
   if side == :first { @first } else { @second }
 }
 
+spec fn Slot.has_valid_scores(self) -> Bool {
+  (@first else :crash).is_valid() and (@second else :crash).is_valid()
+}
+
 fn Slot.is_scored(self) -> Bool { @first is not none and @second is not none }
 
 pub fn Ledger.awaits(self, id: Int, side: Side) -> Bool {
@@ -122,6 +127,9 @@ pub fn Ledger.open(edit self, take plan: Plan) -> Int {
 
 // Every other count in a tuner is limited by the number of pairs, so only this one can overflow.
 pub fn out_of_ids() -> never { panic("a tuner has handed out 2^56 pairs") }
+
+// Whether half of the ids are left, which is more than any run could use.
+pub fn Ledger.has_ids_to_spare(self) -> Bool { @next_id <= 1 << 55 }
 
 pub fn Ledger.record(edit self, id: Int, side: Side, score: Score) fails ReportError {
   claim succeeds == ((old self).awaits(id, side) and score.is_valid())

@@ -21,6 +21,14 @@ pub fn Point.start(settings: [Setting]) -> Point {
   Point { positions: List.filled(settings.size, 0.0) }
 }
 
+// Whether every position is within its bounds. The margin lets a save outlive a change in how a
+// logarithm is rounded.
+pub fn Point.is_in_range(self, settings: [Setting]) -> Bool {
+  proved require @fits(settings)
+
+  every i, position in @positions { position.is_near(settings[i].clamp(position), 1e-9) }
+}
+
 pub fn Point.values(self, settings: [Setting]) -> Values {
   proved require @fits(settings)
   claim result.fit(settings)

@@ -73,7 +73,7 @@ pub type Search {
   claim if @move is some(move) { move.fits(@settings) }
 
   claim @evidence.has_at_most(@rounds * @options.pairs_per_move)
-  claim @evidence.size() == @settings.size and @stall.held.size == @settings.size
+  claim @evidence.fits(@settings) and @stall.held.size == @settings.size
 
   // A round and its confirmation add at most 4 to the age, so it can't overflow.
   claim 0 <= @age <= 4 * @rounds - if @move is none { 0 } else { 3 }
@@ -97,6 +97,14 @@ pub fn Search.new(settings: [Setting], goal: Goal, options: Options) -> Search {
   point = Point.start(settings)
   stall = Stall.new(settings.size)
   Search { settings, goal, options, point, spread: Spread.new(), evidence, stall }
+}
+
+pub fn Search.is_in_range(self) -> Bool {
+  @point.is_in_range(@settings)
+    and (@move else @point).is_in_range(@settings)
+    and @spread.is_in_range()
+    and @evidence.is_in_range()
+    and @stall.is_in_range()
 }
 
 pub fn Search.current(self) -> Values {

@@ -48,7 +48,11 @@ pub type Setting {
   // How far the first trials reach to each side, as a fraction of the range.
   pub readonly nudge: F64,
 }
-  claim @allows(@start)
+  claim @allows(@start) and 0.0 < @nudge <= 1.0
+  claim match @range {
+    :real(low, high) => low.is_finite() and high.is_finite() and (@scale == :linear or low > 0.0)
+    :whole(low, _) => @scale == :linear or low > 0
+  }
 
 pub Setting is Bytes
 

@@ -23,6 +23,11 @@ pub spec fn with_gap(gaps: [F64], difference: F64, limit: Size) -> [F64] {
 
 pub fn Spread.new() -> Spread { Spread {} }
 
+pub fn Spread.is_in_range(self) -> Bool {
+  @nudge_gaps.all(gap => gap > 0.0 and gap.is_finite())
+    and @repeat_gaps.all(gap => gap >= 0.0 and gap.is_finite())
+}
+
 // Records the difference between the scores of two opposite nudges.
 pub fn Spread.add_nudge(edit self, difference: F64) {
   claim identical(@repeat_gaps, old @repeat_gaps)

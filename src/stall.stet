@@ -21,6 +21,8 @@ pub fn Stall.new(settings: Size) -> Stall {
   Stall { held: List.filled(settings, false), pulls: List.filled(settings, 0.0) }
 }
 
+pub fn Stall.is_in_range(self) -> Bool { @pulls.all(pull => pull.is_finite()) }
+
 pub fn Stall.holds_any(self) -> Bool { @held.has(true) }
 
 pub fn Stall.add_move(edit self, rises: [F64]) {

@@ -2,7 +2,7 @@
 
 import knobs { Goal, Influence, Options, Outcome, Pair, Setting, Side, Tuner, Values }
 import random
-import ./helpers { report_trial }
+import ./helpers { report_trial, restarted }
 
 fn awkward_settings() -> List<Setting> {
   [
@@ -108,6 +108,9 @@ test "the rules hold through crashes, and late, repeated, lost and absurd scores
         }
       }
     }
+
+    // No real run may be taken for a forged one.
+    if outcome != :recorded { tuner = restarted(tuner) }
 
     if outcome == :recorded { expect view(tuner) == before } else { expect owed.size == 0 }
     if outcome == :moved { before_move = before.current }

@@ -1,6 +1,7 @@
 // Checks how far trials and moves reach, at every size that a declaration or an option allows.
 
 import knobs { LookupError, Options, Pair, Scale, Setting, Tuner, Values }
+import ./helpers { restarted }
 
 // Plays a round for one setting, and returns its last pair. The repeats tie, and the nudges' upper
 // trials win by each of `leads` in turn.
@@ -13,6 +14,8 @@ fn play(edit tuner: Tuner, leads: [F64]) -> Pair {
     if pair.purpose == :nudge { nudges.push(pair) }
   }
 
+  // However extreme a real run is, it mustn't be taken for a forged one.
+  tuner = restarted(tuner)
   nudges.pop() else panic("a round has a nudge")
 }
 
