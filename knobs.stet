@@ -6,6 +6,7 @@ import bytes { Bytes }
 import ./src/envelope
 import ./src/influence
 import ./src/ledger { Ledger, Plan, Score }
+import ./src/revision
 import ./src/search { Search }
 import ./src/setting
 import ./src/values
@@ -29,6 +30,7 @@ pub type Tolerance = search.Tolerance
 pub type Outcome = search.Outcome
 pub type Influence = influence.Influence
 pub type ResumeError = envelope.ResumeError
+pub type ReviseError = revision.ReviseError
 
 pub type Purpose =
   // Both trials have the current settings, to measure the noise.
@@ -60,7 +62,8 @@ pub type Tuner { search: Search, ledger: Ledger }
   claim @search.has_place_for(@ledger)
 
   // It has never learned from more pairs than the caller was given and has finished.
-  claim @search.rounds * @search.options.pairs_per_move + @ledger.slots.size < @ledger.next_id
+  claim @search.rounds + @ledger.slots.size < @ledger.next_id
+  claim @search.evidence.has_at_most(@ledger.next_id - 1 - @ledger.slots.size)
 
   // No setting is held for good: after every 20th round comes one that holds none.
   claim if @search.rounds % 20 == 0 { not @search.stall.holds_any() }
@@ -68,9 +71,11 @@ pub type Tuner { search: Search, ledger: Ledger }
   // While any setting is held, another can still be nudged.
   claim if @search.stall.holds_any() { @search.can_nudge() }
 
-  // Nothing but a score or a crash changes the settings, or anything else that has been learned.
-  claim every method except [report, report_crash, record] { identical(@search, old @search) }
-  claim every method { @search.has_declarations_of(old @search) }
+  // Only a score, a crash or a revision changes the settings, or anything else that's been learned.
+  claim every method except [report, report_crash, record, revise] {
+    identical(@search, old @search)
+  }
+  claim every method except [revise] { @search.has_declarations_of(old @search) }
   claim every method { @ledger.reopens_nothing_since(old @ledger) }
 
 // A save holds every field, down through the types in src/. Reading one tests all of their claims.
@@ -357,6 +362,21 @@ pub fn Tuner.abandon(edit self, id: Int) fails ReportError {
   claim @ledger.changed_only(id, old @ledger)
 
   @ledger.abandon(id)
+}
+
+// Goes on with a whole new list of declarations, matched to the old by name, and with new options
+// if they're given. It has to be called between rounds, unless nothing differs but starts.
+pub fn Tuner.revise(edit self, settings: [Setting], options: Options? = none) fails ReviseError {
+  claim never panics
+
+  sources = revision.find_sources(@search.settings, settings)
+  chosen = options else @search.options
+  if chosen == @search.options and revision.differ_only_in_starts(@search.settings, settings) {
+    return
+  }
+
+  if @search.move is not none or not @ledger.slots.is_empty() { fail :not_between_rounds }
+  @search.revise(settings, sources, chosen)
 }
 
 // Whether a trial has been handed out and still needs its score.

@@ -44,6 +44,16 @@ pub fn Evidence.new(names: [Text]) -> Evidence {
   Evidence { tallies: names.map(name => Tally { name }) }
 }
 
+// Returns the evidence for a new list of settings. Each has the tally that `kept` points to, or an
+// empty one.
+pub fn Evidence.revised(self, settings: [Setting], kept: [Int?]) -> Evidence {
+  tallies = List.filled_by(settings.size, i => {
+    if kept[i] is some(at) { @tallies[at] } else { Tally { name: settings[i].name } }
+  })
+
+  Evidence { tallies }
+}
+
 pub spec fn Evidence.size(self) -> Int { @tallies.size }
 
 // Whether each setting has a tally, under its name.

@@ -21,6 +21,12 @@ pub fn Point.start(settings: [Setting]) -> Point {
   Point { positions: List.filled(settings.size, 0.0) }
 }
 
+// Returns the point for a new list of settings. Each has the position that `kept` points to, or is
+// at its start.
+pub fn Point.revised(self, kept: [Int?]) -> Point {
+  Point { positions: kept.map(source => if source is some(at) { @positions[at] } else { 0.0 }) }
+}
+
 // Whether every position is within its bounds. The margin lets a save outlive a change in how a
 // logarithm is rounded.
 pub fn Point.is_in_range(self, settings: [Setting]) -> Bool {

@@ -72,14 +72,13 @@ pub type Search {
   claim @point.fits(@settings)
   claim if @move is some(move) { move.fits(@settings) }
 
-  claim @evidence.has_at_most(@rounds * @options.pairs_per_move)
   claim @evidence.fits(@settings) and @stall.held.size == @settings.size
 
   // A round and its confirmation add at most 4 to the age, so it can't overflow.
   claim 0 <= @age <= 4 * @rounds - if @move is none { 0 } else { 3 }
   claim 0 <= @stall.undone <= @age
 
-  claim every method { @has_declarations_of(old self) }
+  claim every method except [revise] { @has_declarations_of(old self) }
 
 pub Search is Bytes
 
@@ -97,6 +96,26 @@ pub fn Search.new(settings: [Setting], goal: Goal, options: Options) -> Search {
   point = Point.start(settings)
   stall = Stall.new(settings.size)
   Search { settings, goal, options, point, spread: Spread.new(), evidence, stall }
+}
+
+// Goes on with new declarations. `sources` says where each one's name is among the old settings.
+pub fn Search.revise(edit self, declared: [Setting], sources: [Int?], options: Options) {
+  proved require @move is none
+
+  values = @confirmed()
+  settings = List.filled_by(declared.size, i => {
+    at = sources[i] else return declared[i]
+    @settings[at].revised(declared[i], values.entries[at].value)
+  })
+
+  // A position or a slope only means the same on the same range.
+  kept: List<Int?> = List.filled_by(declared.size, i => {
+    if sources[i] is some(at) and @settings[at].has_range_of(declared[i]) { at } else { none }
+  })
+
+  point = @point.revised(kept)
+  evidence = @evidence.revised(settings, kept)
+  self = Search { ..self, settings, options, point, evidence, stall: Stall.new(declared.size) }
 }
 
 pub fn Search.is_in_range(self) -> Bool {
@@ -269,7 +288,8 @@ spec fn lead(pair: Scored) -> F64? {
 
 // Acts on a finished round.
 pub fn Search.learn(edit self, pairs: [Scored]) -> Outcome {
-  proved require @is_full_round(pairs), @rounds * @options.pairs_per_move + pairs.size <= 1 << 56
+  proved require @is_full_round(pairs), @rounds < 1 << 56
+  proved require @evidence.has_at_most((1 << 56) - pairs.size)
   claim if old @move is none { result is :stayed | :moved } else { result is :kept | :undone }
   claim if old @move is not none {
     (result == :undone) == (old self).rejects(pairs[0].first, pairs[0].second)
@@ -359,7 +379,7 @@ fn is_harmful(goal: Goal, moved: F64, previous: F64, allowance: F64) -> Bool {
 
 fn Search.propose(edit self, pairs: [Scored]) -> Outcome {
   proved require @move is none, @is_full_round(pairs)
-  proved require (@rounds + 1) * @options.pairs_per_move <= 1 << 56
+  proved require @rounds < 1 << 56, @evidence.has_at_most((1 << 56) - pairs.size)
   claim result is :stayed | :moved
   claim if result == :moved {
     @move is not none and identical(@point, old @point)

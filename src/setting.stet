@@ -151,6 +151,32 @@ pub fn repeated_name(settings: [Setting]) -> Text? {
   none
 }
 
+internal fn Setting.has_kind_of(self, other: Setting) -> Bool {
+  (@range is :whole(_, _)) == (other.range is :whole(_, _))
+}
+
+// Whether the bounds and the scale are the same.
+internal fn Setting.has_range_of(self, other: Setting) -> Bool {
+  @range == other.range and @scale == other.scale
+}
+
+// Returns what a setting with this value becomes when it's declared again. Positions are measured
+// from the start, so it keeps its old start if it keeps its range, and otherwise starts from the
+// value. Either way no arithmetic touches the value.
+internal fn Setting.revised(self, declared: Setting, value: Value) -> Setting {
+  proved require @has_kind_of(declared), @allows(value)
+
+  if @has_range_of(declared) { return Setting { ..self, nudge: declared.nudge } }
+
+  start: Value = match (declared.range, value) {
+    (:real(low, high), :real(number)) => :real(number.clamp(low, high))
+    (:whole(low, high), :whole(number)) => :whole(number.clamp(low, high))
+    else => panic("a revision keeps a setting's kind")
+  }
+
+  Setting { ..declared, start }
+}
+
 // Returns the nearest value that's allowed. A position at or beyond a bound's gives that bound.
 internal fn Setting.value_at(self, position: F64) -> Value {
   claim never panics

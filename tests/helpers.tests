@@ -82,6 +82,11 @@ pub fn Caller.score(edit self, id: Int, first: F64?, second: F64?) -> Outcome {
   @report(id, :second, second)
 }
 
+pub fn Caller.revise(edit self, settings: [Setting], options: Options? = none) {
+  @tuner.revise(settings, options)
+  @end_call()
+}
+
 // A dial x at 0.5, whose five repeats have tied. Pairs 6 and 7 are out, and 6 has its first score.
 pub fn in_first_round(always_restarts: Bool) -> Caller {
   tuner = Tuner.new([Setting.real("x", 0.0, 1.0, 0.5)], :minimize, Options { pairs_per_move: 2 })
