@@ -1,7 +1,12 @@
 // Checks what a revision keeps, what it begins afresh, and when it's refused.
 
-import knobs { Influence, Options, ReviseError, Scale, Setting, Tuner }
-import ./helpers { Caller, after_first_move, in_first_round, tried }
+import knobs {
+  Influence, LookupError, Options, Outcome, ReviseError, Scale, Setting, Tuner, Values,
+}
+import random
+import ./helpers {
+  Caller, after_first_move, dials, in_first_round, nearly_always, squares_from, tried,
+}
 
 fn dial(name: Str, start: F64 = 0.5, nudge: F64 = 0.15) -> Setting {
   Setting.real(name, 0.0, 1.0, start, nudge: nudge)
@@ -171,6 +176,75 @@ test "a value of -0 is within bounds that begin or end at 0, and keeps its sign"
   var tuner = Tuner.new([Setting.real("x", -1.0, 1.0, -0.0)], :minimize)
   tuner.revise([each(dial("x"), Setting.real("x", -1.0, 0.0, 0.0))])
   expect tuner.current().real("x").bits() == (-0.0).bits()
+}
+
+// Runs one pair with random signs.
+fn run_pair(
+  edit caller: Caller,
+  edit rng: random.Rng,
+  noise: F64,
+  cost: fn(Values) -> F64 fails LookupError,
+) -> Outcome {
+  pair = caller.pair(caller.tuner.current().entries.map(_ => rng.chance(0.5)))
+  first = cost(pair.first) + noise * rng.normal()
+  caller.score(pair.id, first, cost(pair.second) + noise * rng.normal())
+}
+
+fn lopsided(values: Values) -> F64 {
+  t = F64(values.whole("t"))
+  64.0 / t + t + (values.real("y") - 0.8).powi(2)
+}
+
+test "a hold outlasts a restart and a revision that changes nothing, but no other" {
+  (t, y) = (Setting.whole("t", 1, 32, 8), dial("y", start: 0.2))
+  var caller = Caller { tuner: Tuner.new([t, y], :minimize), always_restarts: each(false, true) }
+  var rng = random.new(each(0..5))
+  while not caller.tuner.held().has("t") { _ = run_pair(edit caller, edit rng, 0.001, lopsided) }
+
+  caller.restart()
+  expect caller.tuner.held() == ["t"]
+  caller.revise([t, y])
+  expect caller.tuner.held() == ["t"]
+
+  value = caller.tuner.current().whole("t")
+  settings: List<Setting> = if each(true, false) { [t] } else { [y, t] }
+  caller.revise(settings)
+  expect caller.tuner.held() == [] and caller.tuner.current().whole("t") == value
+  var pair = caller.pair(settings.map(_ => true))
+  while pair.purpose == :repeat { pair = caller.pair(settings.map(_ => true)) }
+  expect pair.first.whole("t") != pair.second.whole("t")
+}
+
+fn threads_cost(values: Values) -> F64 {
+  (F64(values.whole("threads") - 20) / 8.0).powi(2) + squares_from(0.2, values.entries[1..5])
+}
+
+test "a setting that pressed against its bound finds its best once that's widened" {
+  set_time_limit(120s)
+  always_restarts = each(false, true)
+  expect nearly_always(seed => {
+    tuner = Tuner.new([Setting.whole("threads", 1, 8, 4)] + dials(5), :minimize)
+    var caller = Caller { tuner, always_restarts }, rng = random.new(seed), pairs = 0
+    loop {
+      outcome = run_pair(edit caller, edit rng, 0.01, threads_cost)
+      pairs += 1
+      if pairs >= 300 and outcome is :stayed | :kept | :undone { break }
+    }
+
+    expect caller.tuner.confirmed().whole("threads") == 8
+    caller.restart()
+    pinned = Setting.real("x4", 0.5, 0.5, 0.5)
+    caller.revise([Setting.whole("threads", 1, 32, 4)] + dials(4) + [pinned])
+    for _ in 0..600 {
+      _ = run_pair(edit caller, edit rng, 0.01, values => {
+        expect values.real("x4") == 0.5
+        threads_cost(values)
+      })
+    }
+
+    best = caller.tuner.confirmed()
+    19 <= best.whole("threads") <= 21 and threads_cost(best) < 0.05
+  })
 }
 
 test "refusals say what was wrong" {

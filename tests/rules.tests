@@ -1,6 +1,8 @@
 // Calls the tuner as a careless pool of workers would, and checks the rules from the outside.
 
-import knobs { Goal, Influence, Options, Outcome, Pair, Setting, Side, Tuner, Values }
+import knobs {
+  Entry, Goal, Influence, Options, Outcome, Pair, Scale, Setting, Side, Tuner, Value, Values,
+}
 import random
 import ./helpers { report_trial, restarted }
 
@@ -16,6 +18,60 @@ fn awkward_settings() -> List<Setting> {
     Setting.whole("all", Int.min_value(), Int.max_value(), Int.max_value() - 1),
     Setting.whole("size", 1, Int.max_value(), 3, :log),
   ]
+}
+
+// Some of the awkward settings in any order, where some have new bounds, a new scale or a new
+// nudge.
+fn random_revision(edit rng: random.Rng) -> List<Setting> {
+  var settings = List<Setting>()
+  for setting in awkward_settings() {
+    nudge = [setting.nudge, setting.nudge, 5e-324, 1.0][rng.below(4)]
+    if rng.chance(0.15) { continue }
+    settings.push(
+      if rng.chance(0.6) { setting } else { with_random_range(setting, nudge, edit rng) }
+    )
+  }
+
+  rng.shuffle(edit settings)
+  settings
+}
+
+const real_bounds: List<F64> = [-F64.max_value(), -0.0, 5e-324, 0.1, 0.3, 0.7, 1e300]
+const whole_bounds: List<Int> = [Int.min_value(), -5, 0, 1, 3, Int.max_value() - 2, Int.max_value()]
+
+fn with_random_range(setting: Setting, nudge: F64, edit rng: random.Rng) -> Setting {
+  [low, high] = [rng.below(7), rng.below(7)].sorted() else panic("there are two")
+  scale: Scale = if low >= 3 and rng.chance(0.5) { :log } else { :linear }
+  match setting.range {
+    :real(_, _) => {
+      Setting.real(
+        setting.name,
+        real_bounds[low],
+        real_bounds[high],
+        real_bounds[low],
+        scale,
+        nudge,
+      )
+    }
+    :whole(_, _) => {
+      (least, most) = (whole_bounds[low], whole_bounds[high])
+      Setting.whole(setting.name, least, most, most, scale, nudge)
+    }
+  }
+}
+
+fn expect_revised_values(after: Values, before: Values, settings: [Setting]) {
+  wanted = settings.map(setting => {
+    value: Value = match (setting.range, before.get(setting.name) else setting.start) {
+      (:real(low, high), :real(x)) => :real(if x < low { low } else if x > high { high } else { x })
+      (:whole(low, high), :whole(n)) => :whole(max(low, min(n, high)))
+      else => panic("no setting changes its kind")
+    }
+
+    Entry { name: setting.name, value }
+  })
+
+  expect after.entries == wanted
 }
 
 fn expect_in_bounds(values: Values, settings: [Setting]) {
@@ -54,7 +110,8 @@ test "the rules hold through crashes, and late, repeated, lost and absurd scores
   goal: Goal,
   odd: Percent,
 ) {
-  settings = awkward_settings()
+  revision_rate = each(0.0, 0.3)
+  var settings = awkward_settings()
   var tuner = Tuner.new(settings, goal, Options { pairs_per_move: 2 }), rng = random.new(seed)
   var owed = Set<(Int, Side)>(), last_id = 0, before_move = tuner.current()
   var handed_out = Map<Int, Pair>()
@@ -123,6 +180,14 @@ test "the rules hold through crashes, and late, repeated, lost and absurd scores
     expect tuner.trials(id) == if tuner.pending().has(id) { handed_out.get(id) } else { none }
     expect_in_bounds(tuner.current(), settings)
     expect tuner.influences().all(found => found.slope.is_finite() and 0.0 <= found.p_value <= 1.0)
+
+    if outcome is :stayed | :kept | :undone and rng.chance(revision_rate) {
+      unrevised = tuner.current()
+      settings = random_revision(edit rng)
+      tuner.revise(settings, Options { pairs_per_move: 1 + rng.below(3) })
+      expect_revised_values(tuner.current(), unrevised, settings)
+      tuner = restarted(tuner)
+    }
   }
 }
 
