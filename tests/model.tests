@@ -3,18 +3,22 @@
 
 import knobs { Goal, Options, Outcome, Pair, Purpose, Setting, Side, Tuner, Values }
 import random
-import ./helpers { report_trial }
+import ./helpers { report_trial, restarted }
 
 data Dial { name: Text, low: F64, high: F64, start: F64, nudge: F64 }
 
-const dials: List<Dial> = [
+const first_dials: List<Dial> = [
   Dial { name: "a", low: 0.0, high: 1.0, start: 0.5, nudge: 0.15 },
   Dial { name: "b", low: -30.0, high: 10.0, start: 9.0, nudge: 0.4 },
   Dial { name: "c", low: 2.0, high: 7.0, start: 2.0, nudge: 0.02 },
 ]
 
-// A pair, as the caller who ran it knows it. A score of none is a crash.
-data Run { pair: Pair, signs: List<Bool>, first: F64?, second: F64? }
+fn declared(dials: [Dial]) -> List<Setting> {
+  dials.map(dial => Setting.real(dial.name, dial.low, dial.high, dial.start, nudge: dial.nudge))
+}
+
+// A pair, as the caller who ran it knows it, with each dial's sign. A score of none is a crash.
+data Run { pair: Pair, signs: Map<Text, Bool>, first: F64?, second: F64? }
 
 // How many more times the second trial crashed than the first.
 fn Run.extra_crashes(self) -> F64 {
@@ -30,6 +34,9 @@ data Counted { run: Run, gap: F64, typical: F64, held: List<Text> }
 data Model {
   goal: Goal,
   options: Options,
+  dials: List<Dial>,
+  // For each dial, how many rounds had finished when it was given its bounds.
+  bounded_at: Map<Text, Int>,
   confirmed: List<F64>,
   move: List<F64>? = none,
   rounds: List<List<Counted>> = [],
@@ -69,8 +76,8 @@ fn Model.trials(self, purpose: Purpose, signs: [Bool]) -> (List<F64>, List<F64>)
 }
 
 fn Model.nudged(self, goes_up: [Bool]) -> List<F64> {
-  List.filled_by(dials.size, i => {
-    dial = dials[i]
+  List.filled_by(@dials.size, i => {
+    dial = @dials[i]
     if @held.has(dial.name) { return @confirmed[i] }
     nudge = dial.nudge * (dial.high - dial.low) / @shrinkage(0.101)
     (@confirmed[i] + if goes_up[i] { nudge } else { -nudge }).clamp(dial.low, dial.high)
@@ -99,25 +106,25 @@ fn evidence_in(round: [Counted], dial: Dial) -> List<Counted> {
 
 // How much higher the trials with a dial nudged up scored, in typical gaps. Rounding can decide
 // between two equal pulls, so this rounds as the tuner does: it caps last, and adds crashes last.
-fn rise(nudges: [Counted], index: Int) -> F64 {
+fn rise(nudges: [Counted], dial: Dial) -> F64 {
   total(nudges.sorted_by(nudge => nudge.run.difference() is none), nudge => {
     gaps = ((nudge.run.difference() else nudge.gap) / nudge.typical).clamp(-3.0, 3.0)
-    if nudge.run.signs[index] { gaps } else { -gaps }
+    if nudge.run.signs[dial.name] { gaps } else { -gaps }
   })
 }
 
 fn Model.slope(self, dial: Dial) -> F64 {
-  nudges = @rounds.flat_map(round => evidence_in(round, dial))
+  nudges = @rounds[@bounded_at[dial.name]..].flat_map(round => evidence_in(round, dial))
   if nudges.is_empty() { return 0.0 }
   total(nudges, nudge => nudge.gap / nudge.lead(dial)) * (dial.high - dial.low) / F64(nudges.size)
 }
 
 // The lowest that Robbins's p-value has been at the end of any round.
-fn Model.p_value(self, index: Int) -> F64 {
+fn Model.p_value(self, dial: Dial) -> F64 {
   var lowest = 1.0, walk = 0.0, variance = 5.0
-  for round in @rounds {
-    nudges = evidence_in(round, dials[index])
-    walk += rise(nudges, index)
+  for round in @rounds[@bounded_at[dial.name]..] {
+    nudges = evidence_in(round, dial)
+    walk += rise(nudges, dial)
     variance += total(nudges, nudge => (nudge.gap / nudge.typical).powi(2))
     lowest = min(lowest, (variance / 5.0).sqrt() * (-walk * walk / (2.0 * variance)).exp())
   }
@@ -148,10 +155,10 @@ fn Model.finish_round(edit self, runs: [Run]) -> Outcome {
   if nudges.all(nudge => nudge.gap == 0.0) { return :stayed }
 
   noise = if @untied_gaps.is_empty() { 0.0 } else { @noise() else 0.0 }
-  moved = List.filled_by(dials.size, i => {
-    pull = total(nudges, nudge => nudge.gap * nudge.lead(dials[i]) / 2.0) / F64(nudges.size)
+  moved = List.filled_by(@dials.size, i => {
+    pull = total(nudges, nudge => nudge.gap * nudge.lead(@dials[i]) / 2.0) / F64(nudges.size)
     step = direction * @step_size() * pull / (typical + noise)
-    (@confirmed[i] + step).clamp(dials[i].low, dials[i].high)
+    (@confirmed[i] + step).clamp(@dials[i].low, @dials[i].high)
   })
 
   @moves += 1
@@ -180,25 +187,41 @@ fn Model.finish_confirmation(edit self, run: Run) -> Outcome {
 }
 
 fn Model.hold_one(edit self) {
-  pulls = List.filled_by(dials.size, i => {
+  pulls = @dials.map(dial => {
     var pull = 0.0
-    for round in @row { pull += rise(round, i) }
-    if @held.has(dials[i].name) { 0.0 } else { pull.abs() }
+    for round in @row { pull += rise(round, dial) }
+    if @held.has(dial.name) { 0.0 } else { pull.abs() }
   })
 
   // Of two that pulled equally hard, this finds the first.
   index = pulls.find_min_by(pull => -pull) else panic("there are dials")
-  if pulls[index] > 0.0 { @held.push(dials[index].name) }
+  if pulls[index] > 0.0 { @held.push(@dials[index].name) }
 }
 
 fn Model.finish(edit self, runs: [Run]) -> Outcome {
   outcome = if @move is none { @finish_round(runs) } else { @finish_confirmation(runs[0]) }
-  if @rounds.size % 20 == 0 or @held.size == dials.size {
+  if @rounds.size % 20 == 0 or @held.size == @dials.size {
     @held = []
     @row = []
   }
 
   outcome
+}
+
+fn Model.revise(edit self, dials: [Dial], options: Options) {
+  unstarted = dials.map(dial => Dial { ..dial, start: 0.0 })
+  if options == @options and unstarted == @dials.map(dial => Dial { ..dial, start: 0.0 }) { return }
+
+  var values = List<F64>()
+  for dial in dials {
+    at = @dials.find_where(earlier => earlier.name == dial.name)
+    values.push(if at is some(i) { @confirmed[i].clamp(dial.low, dial.high) } else { dial.start })
+    if not (at is some(i) and @dials[i].low == dial.low and @dials[i].high == dial.high) {
+      @bounded_at[dial.name] = @rounds.size
+    }
+  }
+
+  self = Model { ..self, dials, options, confirmed: values, held: [], row: [] }
 }
 
 fn are_near(found: [F64], wanted: [F64], tolerance: F64 = 1e-9) -> Bool {
@@ -207,11 +230,13 @@ fn are_near(found: [F64], wanted: [F64], tolerance: F64 = 1e-9) -> Bool {
   }
 }
 
-fn numbers(values: Values) -> List<F64> { dials.map(dial => value_in(values, dial)) }
+fn Model.numbers(self, values: Values) -> List<F64> { @dials.map(dial => value_in(values, dial)) }
 
 fn expect_agreement(tuner: Tuner, model: Model) {
-  expect are_near(numbers(tuner.current()), model.current())
-  expect are_near(numbers(tuner.confirmed()), model.confirmed)
+  dials = model.dials
+  expect tuner.current().entries.map(entry => entry.name) == dials.map(dial => dial.name)
+  expect are_near(model.numbers(tuner.current()), model.current())
+  expect are_near(model.numbers(tuner.confirmed()), model.confirmed)
   expect tuner.noise() == model.noise()
   expect tuner.step_size().is_near(model.step_size(), 1e-12)
 
@@ -220,10 +245,10 @@ fn expect_agreement(tuner: Tuner, model: Model) {
   influences = tuner.influences()
   expect influences.size == dials.size
   expect every i in 1..influences.size { influences[i - 1].p_value <= influences[i].p_value }
-  for i, dial in dials {
+  for dial in dials {
     found = influences.first_where(found => found.name == dial.name) else panic("it's listed")
-    expect are_near([found.slope, found.p_value], [model.slope(dial), model.p_value(i)])
-    expect found.matters == (model.p_value(i) <= 0.05)
+    expect are_near([found.slope, found.p_value], [model.slope(dial), model.p_value(dial)])
+    expect found.matters == (model.p_value(dial) <= 0.05)
   }
 }
 
@@ -231,10 +256,11 @@ fn expect_agreement(tuner: Tuner, model: Model) {
 fn hand_out(edit tuner: Tuner, model: Model, crash_rate: F64, edit rng: random.Rng) -> List<Run> {
   var runs = List<Run>()
   loop {
-    signs = dials.map(_ => rng.chance(0.5))
+    signs = model.dials.map(_ => rng.chance(0.5))
     pair = tuner.next_pair(signs) else return runs
     (first, second) = model.trials(pair.purpose, signs)
-    expect are_near(numbers(pair.first), first) and are_near(numbers(pair.second), second)
+    expect are_near(model.numbers(pair.first), first)
+      and are_near(model.numbers(pair.second), second)
 
     // The first dial has an effect. Some pairs tie, and some have an outlier.
     score = rng.normal()
@@ -243,7 +269,7 @@ fn hand_out(edit tuner: Tuner, model: Model, crash_rate: F64, edit rng: random.R
     outlier = if rng.chance(0.05) { 100.0 * rng.normal() } else { 0.0 }
     runs.push(Run {
       pair,
-      signs,
+      signs: Map.of_pairs(List.filled_by(signs.size, i => (model.dials[i].name, signs[i]))),
       first: if rng.chance(crash_rate) { none } else { score + gap },
       second: if rng.chance(crash_rate) { none } else { score + outlier },
     })
@@ -282,25 +308,68 @@ const option_sets: List<Options> = [
   Options { pairs_per_move: 3, step_size: 0.2, tolerance: 0.7 },
 ]
 
+// One to four dials in any order, where some have other bounds or another nudge than at first.
+fn random_dials(edit rng: random.Rng) -> List<Dial> {
+  var dials = first_dials + [Dial { name: "d", low: -1.0, high: 1.0, start: 0.1, nudge: 0.3 }]
+  for edit dial in dials {
+    if rng.chance(0.2) { dial.high = (dial.start + dial.high) / 2.0 }
+    if rng.chance(0.2) { dial.low -= 1.0 }
+    if rng.chance(0.3) { dial.nudge /= 2.0 }
+  }
+
+  rng.shuffle(edit dials)
+  dials.truncate(dials.size - rng.below(dials.size))
+  dials
+}
+
+// Restarts, and revises either the starts alone or everything.
+fn revise_both(edit tuner: Tuner, edit model: Model, edit rng: random.Rng) {
+  tuner = restarted(tuner)
+  dials = if rng.chance(0.3) {
+    model.dials.map(dial => Dial { ..dial, start: dial.high })
+  } else {
+    random_dials(edit rng)
+  }
+
+  options: Options? = if rng.chance(0.3) { option_sets[rng.below(option_sets.size)] } else { none }
+  tuner.revise(declared(dials), options)
+  model.revise(dials, options else model.options)
+}
+
+fn expect_run_agrees(seed: u32, goal: Goal, options: Options, crash_rate: F64, revises: Bool) {
+  var tuner = Tuner.new(declared(first_dials), goal, options), rng = random.new(seed)
+  var model = Model {
+    goal,
+    options,
+    dials: first_dials,
+    bounded_at: Map.of(first_dials, dial => (dial.name, 0)),
+    confirmed: first_dials.map(dial => dial.start),
+  }
+
+  // This is long enough for the oldest repeats and nudges to be forgotten.
+  while model.rounds.size < 44 {
+    if revises and model.move is none and rng.chance(0.2) {
+      revise_both(edit tuner, edit model, edit rng)
+    }
+
+    expect_agreement(tuner, model)
+    runs = hand_out(edit tuner, model, crash_rate, edit rng)
+    purposes = runs.map(run => run.pair.purpose)
+    expect purposes.sorted_by(purpose => Int(purpose)) == model.purposes()
+
+    expect report_all(edit tuner, runs, edit rng) == model.finish(runs)
+  }
+}
+
 test "the tuner agrees with a plain model, which counts each pair once" (seed: u32, goal: Goal) {
   set_time_limit(120s)
-  settings = dials.map(dial => {
-    Setting.real(dial.name, dial.low, dial.high, dial.start, nudge: dial.nudge)
-  })
-
   crash_rate = each(0.0, 0.2, 0.7)
   for options in option_sets {
-    var tuner = Tuner.new(settings, goal, options), rng = random.new(seed)
-    var model = Model { goal, options, confirmed: dials.map(dial => dial.start) }
-
-    // This is long enough for the oldest repeats and nudges to be forgotten.
-    while model.rounds.size < 44 {
-      expect_agreement(tuner, model)
-      runs = hand_out(edit tuner, model, crash_rate, edit rng)
-      purposes = runs.map(run => run.pair.purpose)
-      expect purposes.sorted_by(purpose => Int(purpose)) == model.purposes()
-
-      expect report_all(edit tuner, runs, edit rng) == model.finish(runs)
-    }
+    expect_run_agrees(seed, goal, options, crash_rate, revises: false)
   }
+}
+
+test "the tuner agrees with the model through restarts and revisions" (seed: u32, goal: Goal) {
+  set_time_limit(120s)
+  for options in option_sets { expect_run_agrees(seed, goal, options, 0.3, revises: true) }
 }
