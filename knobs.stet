@@ -52,7 +52,9 @@ WrongSignCount is Shown {
 }
 
 pub type Tuner { search: Search, ledger: Ledger }
+  // These say the same. Reading a save tests the first in one pass, and that proves the second.
   claim setting.repeated_name(@search.settings) is none
+  claim setting.have_distinct_names(@search.settings)
 
   // It's never stuck: there's room for another pair, or a score is still to come.
   claim @search.has_room(@ledger.slots.size) or not @ledger.is_scored()
@@ -367,7 +369,40 @@ pub fn Tuner.abandon(edit self, id: Int) fails ReportError {
 // Goes on with a whole new list of declarations, matched to the old by name, and with new options
 // if they're given. It has to be called between rounds, unless nothing differs but starts.
 pub fn Tuner.revise(edit self, settings: [Setting], options: Options? = none) fails ReviseError {
+  spec is_unchanged = setting.match_but_for_starts(old @search.settings, settings)
+    and (options is none or options == old @search.options)
+  spec is_between_rounds = old @search.move is none and old @ledger.slots.size == 0
+
   claim never panics
+  claim succeeds
+    == (setting.have_distinct_names(settings)
+      and revision.keep_kinds(old @search.settings, settings)
+      and (is_unchanged or is_between_rounds))
+
+  claim if fails or is_unchanged { identical(self, old self) }
+  claim if succeeds {
+    setting.match_but_for_starts(@search.settings, settings)
+      and @search.options == (options else old @search.options)
+  }
+
+  claim identical(@ledger, old @ledger) and @search.has_progress_of(old @search)
+  claim if succeeds and not is_unchanged {
+    @search.has_values_from(old @search, settings)
+      and @search.has_evidence_from(old @search)
+      and not @search.stall.holds_any()
+      and @search.stall.undone == 0
+  }
+
+  // Whatever else it does, it never changes a value that the new bounds allow.
+  claim if succeeds {
+    every i, after in @current().entries {
+      every before in (old self).current().entries {
+        if before.name == after.name and settings[i].allows(before.value) {
+          identical(after, before)
+        }
+      }
+    }
+  }
 
   sources = revision.find_sources(@search.settings, settings)
   chosen = options else @search.options

@@ -71,6 +71,14 @@ pub fn Evidence.is_in_range(self) -> Bool {
   })
 }
 
+pub spec fn Evidence.has_kept(self, index: Int, before: Evidence, source: Int) -> Bool {
+  identical(@tallies.get(index), before.tallies.get(source))
+}
+
+pub spec fn Evidence.has_none_for(self, index: Int) -> Bool {
+  @tallies.get(index) is some(tally) and identical(tally, Tally { name: tally.name })
+}
+
 pub spec fn Evidence.has_at_most(self, pairs: Int) -> Bool {
   every tally in @tallies { tally.pairs <= pairs }
 }

@@ -15,6 +15,8 @@ data Bracket { lower: Value, upper: Value, width: F64 }
 
 pub spec fn Point.fits(self, settings: [Setting]) -> Bool { @positions.size == settings.size }
 
+pub spec fn Point.position(self, index: Int) -> F64? { @positions.get(index) }
+
 pub fn Point.start(settings: [Setting]) -> Point {
   claim result.fits(settings)
 

@@ -19,19 +19,52 @@ ReviseError is Shown {
   }
 }
 
+// Whether no name is real in one list and whole in the other.
+pub spec fn keep_kinds(earlier: [Setting], declared: [Setting]) -> Bool {
+  every before in earlier {
+    every after in declared {
+      if before.name == after.name {
+        (before.range is :real(_, _)) == (after.range is :real(_, _))
+      }
+    }
+  }
+}
+
+// Whether each source is the earlier setting of that name and kind, or none if the name is new.
+pub spec fn are_sources(sources: [Int?], earlier: [Setting], declared: [Setting]) -> Bool {
+  sources.size == declared.size and every i, source in sources {
+    if source is some(at) {
+      0 <= at < earlier.size
+        and earlier[at].name == declared[i].name
+        and earlier[at].has_kind_of(declared[i])
+    } else {
+      every before in earlier { before.name != declared[i].name }
+    }
+  }
+}
+
 // Returns where each declared name is among the earlier settings, or none for a new one.
 pub fn find_sources(earlier: [Setting], declared: [Setting]) -> List<Int?> fails ReviseError {
+  proved require setting.have_distinct_names(earlier)
+  claim succeeds == (setting.have_distinct_names(declared) and keep_kinds(earlier, declared))
+  claim if succeeds { are_sources(result, earlier, declared) }
+
   if setting.repeated_name(declared) is some(name) { fail :duplicate_name(name) }
 
   var places = Map<Text, Int>()
-  for at, setting in earlier { places[setting.name] = at }
+  for at, before in earlier {
+    invariant every name, place in places { 0 <= place < at and earlier[place].name == name }
+    invariant every i in 0..at { places.has(earlier[i].name) }
+
+    places[before.name] = at
+  }
 
   var sources = List<Int?>()
-  for setting in declared {
-    source: Int? = places.get(setting.name)
-    if source is some(at) and not earlier[at].has_kind_of(setting) {
-      fail :changed_kind(setting.name)
-    }
+  for done, after in declared {
+    invariant are_sources(sources, earlier, declared[..done])
+
+    source: Int? = places.get(after.name)
+    if source is some(at) and not earlier[at].has_kind_of(after) { fail :changed_kind(after.name) }
 
     sources.push(source)
   }
@@ -41,9 +74,11 @@ pub fn find_sources(earlier: [Setting], declared: [Setting]) -> List<Int?> fails
 
 // Whether two lists declare the same settings in the same order, apart from their starts.
 pub fn differ_only_in_starts(earlier: [Setting], declared: [Setting]) -> Bool {
-  earlier.size == declared.size and every i, setting in earlier {
-    setting.name == declared[i].name
-      and setting.has_range_of(declared[i])
-      and setting.nudge == declared[i].nudge
+  claim result == setting.match_but_for_starts(earlier, declared)
+
+  earlier.size == declared.size and every i, before in earlier {
+    before.name == declared[i].name
+      and before.has_range_of(declared[i])
+      and before.nudge == declared[i].nudge
   }
 }

@@ -5,6 +5,7 @@ import bytes { Bytes }
 import ./influence { Evidence }
 import ./ledger { Ledger, Plan, Score, Scored }
 import ./point { Point }
+import ./revision
 import ./setting { Setting }
 import ./slopes { Nudge, Round }
 import ./spread { Spread }
@@ -100,7 +101,16 @@ pub fn Search.new(settings: [Setting], goal: Goal, options: Options) -> Search {
 
 // Goes on with new declarations. `sources` says where each one's name is among the old settings.
 pub fn Search.revise(edit self, declared: [Setting], sources: [Int?], options: Options) {
-  proved require @move is none
+  proved require @move is none, revision.are_sources(sources, @settings, declared)
+  proved require setting.have_distinct_names(@settings)
+  claim setting.match_but_for_starts(@settings, declared) and identical(@options, options)
+  claim @has_values_from(old self, declared)
+  claim @has_evidence_from(old self)
+  claim @has_progress_of(old self)
+  claim @move is none and not @stall.holds_any() and @stall.undone == 0
+  claim every pairs: Size {
+    if (old @evidence).has_at_most(pairs) { @evidence.has_at_most(pairs) }
+  }
 
   values = @confirmed()
   settings = List.filled_by(declared.size, i => {
@@ -116,6 +126,43 @@ pub fn Search.revise(edit self, declared: [Setting], sources: [Int?], options: O
   point = @point.revised(kept)
   evidence = @evidence.revised(settings, kept)
   self = Search { ..self, settings, options, point, evidence, stall: Stall.new(declared.size) }
+}
+
+// Whether each old name has kept its value as far as its bounds allow, and each new one is at its
+// start.
+pub spec fn Search.has_values_from(self, before: Search, declared: [Setting]) -> Bool {
+  @settings.size == declared.size and every i, entry in @current().entries {
+    (every earlier in before.current().entries {
+      if earlier.name == entry.name { declared[i].brings_in(earlier.value, entry.value) }
+    })
+      and if (every earlier in before.settings { earlier.name != entry.name }) {
+        identical(entry.value, declared[i].start)
+      }
+  }
+}
+
+// Whether a setting has its old position and evidence if its name, bounds and scale are as they
+// were, and otherwise has none.
+pub spec fn Search.has_evidence_from(self, before: Search) -> Bool {
+  every i, after in @settings {
+    (every j, earlier in before.settings {
+      if earlier.goes_on_as(after) {
+        identical(@point.position(i), before.point.position(j))
+          and @evidence.has_kept(i, before.evidence, j)
+      }
+    })
+      and if (every earlier in before.settings { not earlier.goes_on_as(after) }) {
+        @point.position(i) == 0.0 and @evidence.has_none_for(i)
+      }
+  }
+}
+
+// Whether the goal, the recent gaps, the count of rounds and the shrinking are as they were.
+pub spec fn Search.has_progress_of(self, before: Search) -> Bool {
+  @goal == before.goal
+    and identical(@spread, before.spread)
+    and @rounds == before.rounds
+    and @age == before.age
 }
 
 pub fn Search.is_in_range(self) -> Bool {
@@ -303,6 +350,10 @@ pub fn Search.learn(edit self, pairs: [Scored]) -> Outcome {
     :kept => identical(some(@point), old @move)
   }
 
+  claim every most: Size {
+    if (old @evidence).has_at_most(most) { @evidence.has_at_most(most + pairs.size) }
+  }
+
   claim if old @move is none { @has_counted(pairs, old self) }
   claim if all_crashed(pairs) {
     identical(@spread, old @spread) and identical(@evidence, old @evidence)
@@ -385,6 +436,10 @@ fn Search.propose(edit self, pairs: [Scored]) -> Outcome {
     @move is not none and identical(@point, old @point)
   } else {
     @move is none and @confirmed() == (old self).confirmed()
+  }
+
+  claim every most: Size {
+    if (old @evidence).has_at_most(most) { @evidence.has_at_most(most + pairs.size) }
   }
 
   claim @has_counted(pairs, old self)

@@ -129,9 +129,33 @@ pub spec fn Setting.allows(self, value: Value) -> Bool {
 // Whether it's a whole setting that its bounds don't pin.
 pub spec fn Setting.is_free_whole(self) -> Bool { @range is :whole(low, high) and low < high }
 
+// It ranges over all Ints so that it can't be run, or reading a save would compare every two names.
 pub spec fn have_distinct_names(settings: [Setting]) -> Bool {
-  every i in 0..settings.size {
-    every j in 0..i { settings[i].name != settings[j].name }
+  every i: Int, j: Int {
+    if 0 <= j < i < settings.size { settings[i].name != settings[j].name }
+  }
+}
+
+pub spec fn match_but_for_starts(settings: [Setting], others: [Setting]) -> Bool {
+  settings.size == others.size and every i, a in settings {
+    b = others[i]
+    a.name == b.name and a.range == b.range and a.scale == b.scale and a.nudge == b.nudge
+  }
+}
+
+pub spec fn Setting.goes_on_as(self, after: Setting) -> Bool {
+  @name == after.name and @range == after.range and @scale == after.scale
+}
+
+// Whether `after` is the value itself if the bounds allow it, and otherwise the bound that it
+// passed.
+pub spec fn Setting.brings_in(self, value: Value, after: Value) -> Bool {
+  if @allows(value) { return identical(after, value) }
+
+  match (@range, value, after) {
+    (:real(low, high), :real(from), :real(to)) => to == if from < low { low } else { high }
+    (:whole(low, high), :whole(from), :whole(to)) => to == if from < low { low } else { high }
+    else => false
   }
 }
 
@@ -165,6 +189,8 @@ internal fn Setting.has_range_of(self, other: Setting) -> Bool {
 // value. Either way no arithmetic touches the value.
 internal fn Setting.revised(self, declared: Setting, value: Value) -> Setting {
   proved require @has_kind_of(declared), @allows(value)
+  claim never panics
+  claim if not @has_range_of(declared) { declared.brings_in(value, result.start) }
 
   if @has_range_of(declared) { return Setting { ..self, nudge: declared.nudge } }
 
