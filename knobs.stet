@@ -110,7 +110,13 @@ pub fn Tuner.new(settings: [Setting], goal: Goal, options: Options = Options {})
 pub fn Tuner.save(self) -> Text {
   claim never panics
 
-  envelope.wrap(bytes.encode(self))
+  // The resumed tuner is the same in every bit, so it answers every later call in the same way.
+  claim if @is_in_range() { identical(Tuner.resume(result), self) }
+
+  proof maps_go_by_entries()
+  contents = bytes.encode(self)
+  prove identical(bytes.try_decode<Tuner>(contents), some(self))
+  envelope.wrap(contents)
 }
 
 // Returns the tuner that saved this text. Whitespace around it is ignored.

@@ -33,6 +33,8 @@ ResumeError is Shown {
 }
 
 pub fn wrap(contents: [u8]) -> Text {
+  claim unwrap(result) == contents
+
   body = "{prefix}{version}:{codec.base64_with(contents, codec.base64_standard)}"
   "{body}:{checksum(body)}"
 }
