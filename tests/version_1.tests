@@ -1,0 +1,48 @@
+// Every later release has to read these saves, which the first one wrote. Never write them anew.
+// Their run has a real x on a log scale and a whole t, and two nudges in each round.
+
+import knobs { Tuner }
+
+const with_move: Text = [
+  "knobs-save:1:gpqo8PKKDhNfGIRJ3WU/dBl+7YCNgzviPfeiBd8wHUD0YeaeDvZBeOIzMzMzMzPDP8GCZuIAAAAAAAD",
+  "gP8AAbsKCZuJ7FK5H4XqEP+IAAAAAAADwP0F04jMzMzMzM8M/wS9yCMDFRMIvcgEYIIGj1vEC0iXviT6Ou78AAAAAAAA",
+  "AAIJ9wOHr8QYAAAAAAADwPwAAAAAAAPA/AAAAAAAA8D8AAAAAAADwPwAAAAAAAPA/AAAAAAAA8D/xBaCZmZmZmbk/oJm",
+  "ZmZmZuT+gmZmZmZm5P6CZmZmZmbk/oJmZmZmZuT8JgaPW8QIAAAAAAAAAAAAAAAAAAAAAwGqvA4M6Xqt6A9biAAAAAAA",
+  "AAEAC4gAAAAAAAPA/gRSeogbxBt8wy2X8vgHUZvLiAAAAAAAAGEBBeOIAAAAAAAAYQAbijPzva54jC0DifUlg58jf8z/",
+  "iAAAAAAAAGEBBdOIAAAAAAAAAAAbiAAAAAAAAAADiAAAAAAAAAACDIAeHIg+gAvECAAAAAAAAGEAAAAAAAAAAAEIAAII",
+  "LPNj0D2IOg9lwJX/AkMCVnuDBgmbiAAAAAAAAAEA=:37f759f2",
+].join("")
+
+const with_hold: Text = [
+  "knobs-save:1:gpqo8PKKDhNfGIRJ3WU/dBl+7YCNgzviPfeiBd8wHUD0YeaeDvZBeOIzMzMzMzPDP8GCZuIAAAAAAAD",
+  "gP8AAbsKCZuJ7FK5H4XqEP+IAAAAAAADwP0F04jMzMzMzM8M/wS9yCMDFRMIvcgEYIOCCfcDh6/EIAAAAAAAA8D8AAAA",
+  "AAADwPwAAAAAAAPA/AAAAAAAA8D8AAAAAAADwPwAAAAAAAPA/AAAAAAAA8D8AAAAAAADwP/EFoJmZmZmZuT+gmZmZmZm",
+  "5P6CZmZmZmbk/oJmZmZmZuT+gmZmZmZm5Pw2Bo9bxAgAAAAAAAAAAAAAAAAAAAADAaq8Egzpeq3oD1uIAAAAAAAAAQAL",
+  "iAAAAAAAA8D+BFJ6iBvEG3zDLZfy+AdRm8uIAAAAAAAAYQEF44gAAAAAAABhABuKM/O9rniMLQOJ9SWDnyN/zP+IAAAA",
+  "AAAAgQEF04gAAAAAAAAAACOIAAAAAAAAAAOIAAAAAAAAAAIMgB4ciD6AA8QIAAAAAAAAAAAAAAAAAAAAAQgEAggs82PQ",
+  "UZhGD2XAlf8CQwLFxwYJm4gAAAAAAAAxAwYJm4gAAAAAAAAhAEoPZcCV/wJDBHUBCAQDAlU/gE4PZcCV/wJDBHUBCAQD",
+  "g4A==:c9318206",
+].join("")
+
+test "a version 1 save, with a confirmation that has one score" {
+  var tuner = Tuner.resume(with_move)
+  expect "{tuner.current()}" == "x=0.3045731065772626 t=8" and tuner.pending() == [14]
+
+  // It's the third undone move in a row.
+  expect tuner.report(14, :second, 1.0) == :undone
+  expect "{tuner.current()}" == "x=0.5 t=8" and tuner.held() == ["x"]
+  expect tuner.step_size().is_near(1.6.pow(-0.602), 1e-12)
+}
+
+test "a version 1 save, with a hold, a scored repeat, a crash and a pair with no score" {
+  var tuner = Tuner.resume(with_hold)
+  expect tuner.held() == ["x"] and tuner.pending() == [18, 19]
+  expect tuner.trials(19) is some(pair) and "{pair.first}, {pair.second}" == "x=0.5 t=4, x=0.5 t=12"
+
+  expect tuner.report(18, :first, 1.0) == :recorded and tuner.report(19, :first, 1.0) == :recorded
+  expect tuner.report(19, :second, 3.0) == :moved and "{tuner.current()}" == "x=0.5 t=4"
+  expect tuner.noise() == 0.10000000000000009 and tuner.step_size() == 0.726557097030284
+  expect tuner.influences().map(found => (found.name, found.slope, found.p_value))
+    == [("x", 3.392392009030635, 0.28876705435715605), ("t", 0.861111111111111, 1.0)]
+  expect tuner.next_pair([true, true]) is some(next) and next.id == 20
+}
