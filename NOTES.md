@@ -59,16 +59,13 @@ None.
 - Equal bounds pin a setting. Two settings can't share a name.
 - A pair that has both scores can't be abandoned, and an abandoned pair's late score is refused.
 - A setting that has seemed to matter goes on doing so, even once its slope is gone.
-- A save that's cut short or has one character changed is refused. Its version is read first, so a
-  changed digit there is refused as an unknown version.
+- A save's version is read before its checksum, so a changed digit there is refused as an unknown
+  version. The whitespace that's ignored around a save is Unicode's.
 - A save is ASCII, whatever the settings are named. It isn't secret or signed, so one that's forged
-  is accepted if its run keeps the rules above and its figures are in range.
+  is accepted if its run keeps the rules above and its numbers are in range.
 - A save that has used over half of the 2^56 ids is refused. No real run gets that far, and a forged
   one could otherwise run out of ids, against rule 7.
-- A revision is accepted only between rounds, unless it differs from the run in nothing but starts.
-  A new order, a new nudge and new options are all differences. A bound of -0 is the same as one of 0.
-- Of a revision's refusals, a shared name comes first, then a change between real and whole, and then
-  a round that's under way. The first two name the first such setting in the new list.
-- A revised setting with the same bounds and scale keeps its value, evidence and added-up steps. With
-  others it keeps only its value, or takes the nearer bound. Only a new name begins at its start.
-- A revision keeps the noise, the typical gap, the ids, the count of rounds and the shrinking.
+- To a revision, a new order, a new nudge and new options are all differences, so they wait until
+  between rounds and release every hold. A bound of -0 is the same as one of 0.
+- Of a revision's refusals, a shared name comes before a change between real and whole. Each names the
+  first such setting in the new list.
