@@ -6,7 +6,8 @@ None.
 ## Rules that must always hold
 1. No trial, and no current setting, is ever outside the bounds that I declared. After a revision,
    those are the new ones.
-2. My whole-number settings always get whole values.
+2. My whole-number settings always get whole values. In every trial, and in the current and confirmed
+   settings, each is a multiple of its `multiple_of`.
 3. A pair changes nothing until both of its scores have arrived.
 4. No pair counts twice, however often or late I report it.
 5. A move that fails its confirmation leaves me with exactly the settings that I had before.
@@ -18,6 +19,7 @@ None.
 11. A resumed run goes on exactly as if it had never stopped, and later releases read today's saves.
 12. No text, however it was made, panics or resumes into a tuner that breaks one of these rules.
 13. A revision never changes a value that's within its new bounds.
+14. A run in which every `multiple_of` is 1 goes exactly as it did before there were multiples.
 
 ## Other rules that a user would notice
 - A setting declares both a `scale`, linear or logarithmic, and the size of its `nudge`.
@@ -43,8 +45,14 @@ None.
 - A round in which every nudge ties moves nothing and shrinks nothing.
 - A nudge stops at a bound, so near one the two trials aren't equally far from the current value.
 - A real setting isn't tuned if its nudge is too small to change its value as a float.
-- A whole setting is always tried at two different values, unless it's held or its bounds are equal.
-  Steps too small to change its value add up, and a move that changes no value needs no confirmation.
+- A whole setting goes to the nearest multiple that's within its bounds. That's nearest by difference,
+  even on a log scale.
+- A whole setting's bounds needn't be multiples. Its nudges and moves then stop at the last multiple
+  before each bound, so steps don't add up beyond that. A nudge is still a fraction of the declared
+  range, and a slope is still the change across it.
+- A whole setting is always tried at two different multiples, unless it's held or its bounds hold only
+  one. Steps too small to change its value add up, and a move that changes no value needs no
+  confirmation.
 - When a move is undone that's the third in a row or later, one more setting is held: the free one
   that pulled hardest in that row. Its pull is the total, over the nudges behind those moves, of its
   upper trial's score minus its lower's, in typical gaps and at most 3 either way for each nudge. The
@@ -56,7 +64,8 @@ None.
   that changes anything.
 - A held setting has its current value in both trials, even if it's whole, and doesn't move. Those
   pairs don't count in its slope or p-value.
-- Equal bounds pin a setting. Two settings can't share a name.
+- Equal bounds pin a setting, and so do bounds that hold only one multiple. Two settings can't share a
+  name.
 - A pair that has both scores can't be abandoned, and an abandoned pair's late score is refused.
 - A setting that has seemed to matter goes on doing so, even once its slope is gone.
 - A save's version is read before its checksum, so a changed digit there is refused as an unknown
@@ -67,5 +76,8 @@ None.
   one could otherwise run out of ids, against rule 7.
 - To a revision, a new order, a new nudge and new options are all differences, so they wait until
   between rounds and release every hold. A bound of -0 is the same as one of 0.
-- Of a revision's refusals, a shared name comes before a change between real and whole. Each names the
-  first such setting in the new list.
+- A revision's refusals come in this order: a shared name, a change between real and whole, not being
+  between rounds, and a kept value that isn't a multiple. Each but the third names the first such
+  setting in the new list.
+- A value that's outside its new bounds isn't kept, so it never gets a revision refused. If the nearer
+  bound isn't a multiple, the value goes to the nearest multiple within the bounds.
