@@ -104,14 +104,17 @@ fn bracket(setting: Setting, position: F64, is_held: Bool, reach: F64) -> Bracke
   var lower = setting.value_at(position - nudge)
   var upper = setting.value_at(position + nudge)
 
-  // Both nudges may round to one whole number, and then the setting would never be tried. So use
+  // Both nudges may round to one multiple, and then the setting would never be tried. So use
   // the neighbor that the position leans toward as well.
   if setting.range is :whole(low, high) and lower is :whole(number) and lower == upper {
+    unit = setting.multiple_of
+    has_above = i128(number) + unit <= high
+    has_below = i128(number) - unit >= low
     leans_up = position >= setting.position_of(lower)
-    if number < high and (leans_up or number == low) {
-      upper = :whole(number + 1)
-    } else if number > low {
-      lower = :whole(number - 1)
+    if has_above and (leans_up or not has_below) {
+      upper = :whole(number + unit)
+    } else if has_below {
+      lower = :whole(number - unit)
     }
   }
 

@@ -96,3 +96,29 @@ test "on a log scale, the trials multiply and divide by one factor" (middle: Exp
     1e-9,
   )
 }
+
+test "the neighboring multiple is the one that the position leans toward, if it's within bounds" {
+  tens = Setting.whole("a", -29, 29, 0, nudge: 0.001, multiple_of: 10)
+  expect trials(tens, 0.01) == "a=0 a=10" and trials(tens, -0.01) == "a=-10 a=0"
+  expect trials(tens, 1.0) == "a=10 a=20" and trials(tens, -1.0) == "a=-20 a=-10"
+}
+
+test "a move stops at the last multiple before a bound, and comes straight back from it" {
+  settings = [Setting.whole("a", -49, 49, 0, multiple_of: 10)]
+  sign = each(1, -1)
+  at_end = Point.start(settings).moved(settings, [F64(sign)])
+  expect at_end.values(settings).whole("a") == sign * 40
+  expect at_end.moved(settings, [-0.06 * F64(sign)]).values(settings).whole("a") == sign * 30
+}
+
+test "bounds that hold only one multiple pin a setting" {
+  settings = [Setting.whole("a", 1, 19, 10, each(Scale.all), each(0.001, 1.0), multiple_of: 10)]
+  expect trials(settings[0], each(-1.0, 0.0, 1.0)) == "a=10 a=10"
+  expect Point.start(settings).widths(settings, [false], 1.0) == [0.0]
+}
+
+test "multiples at the ends of the whole numbers don't overflow" {
+  most = Int.max_value()
+  widest = Setting.whole("a", Int.min_value(), most, 0, nudge: 0.001, multiple_of: most)
+  expect trials(widest, 1.0) == "a=0 a={most}" and trials(widest, -1.0) == "a={-most} a=0"
+}

@@ -30,6 +30,8 @@ pub table Flaw       | explanation: Str {
   log_not_positive   | "needs bounds above 0 for a log scale"
   nudge_out_of_range | "needs a nudge above 0 and at most 1"
   duplicate_name     | "is declared twice"
+  multiple_below_one | "needs a multiple_of that's at least 1"
+  start_not_multiple | "has a start that isn't a multiple of its multiple_of"
 }
 
 pub data BadSetting { name: Text, flaw: Flaw }
@@ -47,12 +49,16 @@ pub type Setting {
   pub readonly scale: Scale,
   // How far the first trials reach to each side, as a fraction of the range.
   pub readonly nudge: F64,
-}
+  // A whole setting's values are multiples of this, though its bounds needn't be. It's 1 for a real
+  // setting.
+  pub readonly multiple_of: Int = 1,
+} where multiple_of >= 1
   claim @allows(@start) and 0.0 < @nudge <= 1.0
   claim match @range {
     :real(low, high) => low.is_finite() and high.is_finite() and (@scale == :linear or low > 0.0)
     :whole(low, _) => @scale == :linear or low > 0
   }
+  claim @range is :whole(_, _) or @multiple_of == 1
 
 pub Setting is Bytes
 
@@ -88,7 +94,8 @@ pub fn Setting.real(
   Setting { name, range: :real(low, high), start: :real(start), scale, nudge }
 }
 
-// Declares a setting that may be any whole number from low to high.
+// Declares a setting that may be any whole number from low to high that's a multiple of
+// `multiple_of`. Multiples are counted from 0.
 pub fn Setting.whole(
   name: Str,
   low: Int,
@@ -96,10 +103,19 @@ pub fn Setting.whole(
   start: Int,
   scale: Scale = :linear,
   nudge: F64 = default_nudge,
+  multiple_of: Int = 1,
 ) -> Setting fails BadSetting {
-  claim succeeds == (low <= start <= high and (scale == :linear or low > 0) and 0.0 < nudge <= 1.0)
+  claim succeeds
+    == (low <= start <= high
+      and (scale == :linear or low > 0)
+      and 0.0 < nudge <= 1.0
+      and multiple_of >= 1
+      and start % multiple_of == 0)
+
   claim if succeeds {
-    result.range == :whole(low, high) and result.start == :whole(start)
+    result.range == :whole(low, high)
+      and result.start == :whole(start)
+      and result.multiple_of == multiple_of
   }
 
   claim if succeeds {
@@ -107,7 +123,9 @@ pub fn Setting.whole(
   }
 
   if flaw_in(low, high, start, 0, scale, nudge) is some(flaw) { fail BadSetting { name, flaw } }
-  Setting { name, range: :whole(low, high), start: :whole(start), scale, nudge }
+  if multiple_of < 1 { fail BadSetting { name, flaw: :multiple_below_one } }
+  if start % multiple_of != 0 { fail BadSetting { name, flaw: :start_not_multiple } }
+  Setting { name, range: :whole(low, high), start: :whole(start), scale, nudge, multiple_of }
 }
 
 fn flaw_in<N: Ordered>(low: N, high: N, start: N, zero: N, scale: Scale, nudge: F64) -> Flaw? {
@@ -118,16 +136,24 @@ fn flaw_in<N: Ordered>(low: N, high: N, start: N, zero: N, scale: Scale, nudge: 
   none
 }
 
-// Whether the value is of the declared kind, and within the declared bounds.
+// Whether the value is within the declared bounds, and is a multiple if it's whole.
 pub spec fn Setting.allows(self, value: Value) -> Bool {
+  @surrounds(value) and if value is :whole(number) { number % @multiple_of == 0 }
+}
+
+// Whether the value is of the declared kind, and within the declared bounds.
+pub spec fn Setting.surrounds(self, value: Value) -> Bool {
   match @range {
     :real(low, high) => value is :real(number) and low <= number <= high
     :whole(low, high) => value is :whole(number) and low <= number <= high
   }
 }
 
-// Whether it's a whole setting that its bounds don't pin.
-pub spec fn Setting.is_free_whole(self) -> Bool { @range is :whole(low, high) and low < high }
+// Whether it's a whole setting whose bounds hold another multiple besides its start.
+pub spec fn Setting.is_free_whole(self) -> Bool {
+  (:whole(low, high), :whole(start)) = (@range, @start) else return false
+  low <= start - @multiple_of or start + @multiple_of <= high
+}
 
 // It ranges over all Ints so that it can't be run, or reading a save would compare every two names.
 pub spec fn have_distinct_names(settings: [Setting]) -> Bool {
@@ -203,21 +229,24 @@ internal fn Setting.revised(self, declared: Setting, value: Value) -> Setting {
   Setting { ..declared, start }
 }
 
-// Returns the nearest value that's allowed. A position at or beyond a bound's gives that bound.
+// Returns the nearest value that's allowed. A position at or beyond an extreme's gives that
+// extreme.
 internal fn Setting.value_at(self, position: F64) -> Value {
   claim never panics
   claim @allows(result)
 
   if position == 0.0 { return @start }
 
-  (lowest, highest) = @bounds()
-  if position <= @position_of(lowest) { return lowest }
-  if position >= @position_of(highest) { return highest }
+  (lowest, highest) = @extremes()
+  span = @span()
+  if position <= fraction_of(span, @distance(@start, lowest)) { return lowest }
+  if position >= fraction_of(span, @distance(@start, highest)) { return highest }
 
-  distance = position * @distance(lowest, highest)
-  match (@range, @start) {
-    (:real(low, high), :real(start)) => :real(real_at(low, high, start, @scale, distance))
-    (:whole(low, high), :whole(start)) => :whole(whole_at(low, high, start, @scale, distance))
+  distance = position * span
+  match (lowest, highest, @start) {
+    (:real(low), :real(high), :real(start)) => :real(real_at(low, high, start, @scale, distance))
+    (:whole(low), :whole(high), :whole(start)) =>
+      :whole(whole_at(low, high, start, @multiple_of, @scale, distance))
     else => panic("a setting starts at a value of its own kind")
   }
 }
@@ -226,23 +255,39 @@ internal fn Setting.position_of(self, value: Value) -> F64 {
   proved require @allows(value)
   claim never panics
 
-  (lowest, highest) = @bounds()
-  span = @distance(lowest, highest)
-  if span > 0.0 { @distance(@start, value) / span } else { 0.0 }
+  fraction_of(@span(), @distance(@start, value))
 }
 
-// Returns the nearest position that's within the bounds.
+fn fraction_of(span: F64, distance: F64) -> F64 {
+  if span > 0.0 { distance / span } else { 0.0 }
+}
+
+// Returns the nearest position that's within the extremes. Steps that added up beyond the last
+// multiple would all have to be taken back before the setting could leave it.
 internal fn Setting.clamp(self, position: F64) -> F64 {
   claim never panics
 
-  (lowest, highest) = @bounds()
+  (lowest, highest) = @extremes()
   position.clamp(@position_of(lowest), @position_of(highest))
 }
 
-fn Setting.bounds(self) -> (Value, Value) {
+// The lowest and the highest value that's allowed. They're the bounds, unless those aren't
+// multiples.
+fn Setting.extremes(self) -> (Value, Value) {
   match @range {
     :real(low, high) => (:real(low), :real(high))
-    :whole(low, high) => (:whole(low), :whole(high))
+    // Dividing by 1 would slow down every trial of an ordinary whole setting.
+    :whole(low, high) if @multiple_of == 1 => (:whole(low), :whole(high))
+    :whole(low, high) =>
+      (:whole(low.round_up(@multiple_of)), :whole(high - high.floor_mod(@multiple_of)))
+  }
+}
+
+// The distance between the declared bounds, of which a position is a fraction.
+inline fn Setting.span(self) -> F64 {
+  match @range {
+    :real(low, high) => real_distance(low, high, @scale)
+    :whole(low, high) => whole_distance(low, high, @scale)
   }
 }
 
@@ -282,13 +327,15 @@ fn whole_distance(from: Int, to: Int, scale: Scale) -> F64 {
   (offset.abs() / F64(min(from, to))).log1p().copysign(offset)
 }
 
-fn whole_at(low: Int, high: Int, start: Int, scale: Scale, distance: F64) -> Int {
+// Rounds to a multiple of `unit`, which low, high and start have to be.
+fn whole_at(low: Int, high: Int, start: Int, unit: Int, scale: Scale, distance: F64) -> Int {
   (number, offset) = match scale {
     :linear => (F64(start) + distance, distance)
     :log => (F64(start) * distance.exp(), F64(start) * distance.expm1())
   }
 
   // Of the number and its offset from the start, the smaller is the more exact as a float.
-  if number.abs() < offset.abs() { return number.round().to_int_clamped(low, high) }
-  start.saturating_add(offset.round().to_int_clamped()).clamp(low, high)
+  (base, rest) = if number.abs() < offset.abs() { (0, number) } else { (start, offset) }
+  units = (rest / F64(unit)).round().to_int_clamped()
+  Int((i128(base) + i128(units) * i128(unit)).clamp(low, high))
 }

@@ -82,3 +82,61 @@ test "by default the scale is linear, and the nudge is 0.15" {
   setting = each(Setting.real("a", 1.0, 9.0, 5.0), Setting.whole("a", 1, 9, 5))
   expect setting.scale == :linear and setting.nudge == 0.15
 }
+
+test "multiple_of is 1 unless it's given, and comes after the other arguments" {
+  expect Setting.whole("a", 1, 9, 5).multiple_of == 1
+  expect Setting.whole("a", 1, 9, 6, :log, 0.5, 3).multiple_of == 3
+}
+
+test "a bad multiple_of is refused after every other reason, and before the start" {
+  bad = each(0, -2, Int.min_value())
+  unit = each(bad, 2)
+  expect Setting.whole("a", 9, 1, 5, multiple_of: unit) fails BadSetting {
+    flaw: :reversed_bounds,
+    ..,
+  }
+
+  expect Setting.whole("a", 0, 4, 5, multiple_of: unit) fails BadSetting {
+    flaw: :start_outside,
+    ..,
+  }
+
+  expect Setting.whole("a", 0, 9, 5, :log, 0.1, unit) fails BadSetting {
+    flaw: :log_not_positive,
+    ..,
+  }
+
+  expect Setting.whole("a", 1, 9, 5, :log, 0.0, unit) fails BadSetting {
+    flaw: :nudge_out_of_range,
+    ..,
+  }
+
+  expect Setting.whole("a", 1, 9, 5, :log, 0.1, bad) fails BadSetting {
+    flaw: :multiple_below_one,
+    ..,
+  }
+}
+
+test "a value goes straight to the nearest multiple, and not by way of a whole number" {
+  sign = each(1, -1)
+  setting = Setting.whole("a", -500, 500, sign * each(0, 20, 400), multiple_of: 10)
+  for (number, nearest) in [(14.6, 10), (15.4, 20)] {
+    position = setting.position_of(:whole(0)) + F64(sign) * number / 1000.0
+    expect setting.value_at(position) == :whole(sign * nearest)
+  }
+}
+
+// 145 is past the geometric mean of 100 and 200.
+test "on a log scale, the nearest multiple is still the one that differs least" {
+  setting = Setting.whole("a", 100, 1000, 100, :log, multiple_of: 100)
+  expect setting.value_at(1.45.log10()) == :whole(100)
+  expect setting.value_at(1.55.log10()) == :whole(200)
+}
+
+test "every multiple in a narrow range can be reached, however large" {
+  low = each(7, 7000, Int.max_value() - 140)
+  setting = Setting.whole("a", low - 6, low + 140, low, each(Scale.all), multiple_of: 7)
+  for offset in 0..=140 by 7 {
+    expect setting.value_at(setting.position_of(:whole(low + offset))) == :whole(low + offset)
+  }
+}

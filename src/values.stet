@@ -51,7 +51,7 @@ pub spec fn Values.vary_wholes(self, other: Values, settings: [Setting], held: [
     }
 }
 
-// Whether each setting has a value under its name, of its kind and within its bounds.
+// Whether each setting has a value that it allows, under its name.
 pub spec fn Values.fit(self, settings: [Setting]) -> Bool {
   @entries.size == settings.size and every i, entry in @entries {
     entry.name == settings[i].name and settings[i].allows(entry.value)

@@ -18,7 +18,7 @@ fn forged(contents: [u8]) -> Text {
 
 // What a save holds, without any of the rules.
 data Run is Bytes { search: Search, ledger: Ledger }
-data Declared { name: Text, range: Range, start: Value, scale: Scale, nudge: F64 }
+data Declared { name: Text, range: Range, start: Value, scale: Scale, nudge: F64, multiple_of: Int }
 data Point { positions: List<F64> }
 data Spread { nudge_gaps: List<F64>, repeat_gaps: List<F64> }
 data Tally { name: Text, pairs: Int, squares: F64, rise: F64, slope: F64, peak_log_evidence: F64 }
