@@ -383,7 +383,8 @@ pub fn Tuner.revise(edit self, settings: [Setting], options: Options? = none) fa
   claim succeeds
     == (setting.have_distinct_names(settings)
       and revision.keep_kinds(old @search.settings, settings)
-      and (is_unchanged or is_between_rounds))
+      and (is_unchanged or is_between_rounds)
+      and revision.keep_multiples((old self).current(), settings))
 
   claim if fails or is_unchanged { identical(self, old self) }
   claim if succeeds {
@@ -399,11 +400,11 @@ pub fn Tuner.revise(edit self, settings: [Setting], options: Options? = none) fa
       and @search.stall.undone == 0
   }
 
-  // Whatever else it does, it never changes a value that the new bounds allow.
+  // Whatever else it does, it never changes a value that's within the new bounds.
   claim if succeeds {
     every i, after in @current().entries {
       every before in (old self).current().entries {
-        if before.name == after.name and settings[i].allows(before.value) {
+        if before.name == after.name and settings[i].surrounds(before.value) {
           identical(after, before)
         }
       }

@@ -1,6 +1,7 @@
 // Matches a new list of declarations to a run's settings, by name.
 
 import ./setting { Setting }
+import ./values { Values }
 
 pub type ReviseError =
   | duplicate_name(Text)
@@ -8,6 +9,8 @@ pub type ReviseError =
   | changed_kind(Text)
   // A move awaits its confirmation, or the round has a pair that wasn't abandoned.
   | not_between_rounds
+  // The setting's value is within its new bounds, but isn't a multiple of its new multiple_of.
+  | not_a_multiple(Text)
 
 ReviseError is Shown {
   fn text(self) -> Text {
@@ -15,6 +18,8 @@ ReviseError is Shown {
       :duplicate_name(name) => "the setting {name} is declared twice"
       :changed_kind(name) => "the setting {name} can't change between real and whole"
       :not_between_rounds => "a run can only be revised between rounds"
+      :not_a_multiple(name) =>
+        "the setting {name} has a value that isn't a multiple of its new multiple_of"
     }
   }
 }
@@ -26,6 +31,15 @@ pub spec fn keep_kinds(earlier: [Setting], declared: [Setting]) -> Bool {
       if before.name == after.name {
         (before.range is :real(_, _)) == (after.range is :real(_, _))
       }
+    }
+  }
+}
+
+// Whether every value that's within its new bounds is a multiple of its new multiple_of.
+pub spec fn keep_multiples(values: Values, declared: [Setting]) -> Bool {
+  every before in values.entries {
+    every after in declared {
+      if before.name == after.name and after.surrounds(before.value) { after.allows(before.value) }
     }
   }
 }

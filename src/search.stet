@@ -5,7 +5,7 @@ import bytes { Bytes }
 import ./influence { Evidence }
 import ./ledger { Ledger, Plan, Score, Scored }
 import ./point { Point }
-import ./revision
+import ./revision { ReviseError }
 import ./setting { Setting }
 import ./slopes { Nudge, Round }
 import ./spread { Spread }
@@ -100,19 +100,34 @@ pub fn Search.new(settings: [Setting], goal: Goal, options: Options) -> Search {
 }
 
 // Goes on with new declarations. `sources` says where each one's name is among the old settings.
-pub fn Search.revise(edit self, declared: [Setting], sources: [Int?], options: Options) {
+pub fn Search.revise(edit self, declared: [Setting], sources: [Int?], options: Options)
+    fails ReviseError {
   proved require @move is none, revision.are_sources(sources, @settings, declared)
   proved require setting.have_distinct_names(@settings)
-  claim setting.match_but_for_starts(@settings, declared) and identical(@options, options)
-  claim @has_values_from(old self, declared)
-  claim @has_evidence_from(old self)
+  claim succeeds == revision.keep_multiples((old self).current(), declared)
+  claim if fails { identical(self, old self) }
+  claim if succeeds {
+    setting.match_but_for_starts(@settings, declared) and identical(@options, options)
+  }
+
+  claim if succeeds { @has_values_from(old self, declared) }
+  claim if succeeds { @has_evidence_from(old self) }
   claim @has_progress_of(old self)
-  claim @move is none and not @stall.holds_any() and @stall.undone == 0
+  claim if succeeds {
+    @move is none and not @stall.holds_any() and @stall.undone == 0
+  }
+
   claim every pairs: Size {
     if (old @evidence).has_at_most(pairs) { @evidence.has_at_most(pairs) }
   }
 
   values = @confirmed()
+  for i, after in declared {
+    if sources[i] is some(at) and after.clashes_with(values.entries[at].value) {
+      fail :not_a_multiple(after.name)
+    }
+  }
+
   settings = List.filled_by(declared.size, i => {
     at = sources[i] else return declared[i]
     @settings[at].revised(declared[i], values.entries[at].value)
@@ -141,8 +156,8 @@ pub spec fn Search.has_values_from(self, before: Search, declared: [Setting]) ->
   }
 }
 
-// Whether a setting has its old position and evidence if its name, bounds and scale are as they
-// were, and otherwise has none.
+// Whether a setting has its old position and evidence if its name, bounds, scale and
+// multiple_of are as they were, and otherwise has none.
 pub spec fn Search.has_evidence_from(self, before: Search) -> Bool {
   every i, after in @settings {
     (every j, earlier in before.settings {

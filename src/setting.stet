@@ -165,22 +165,26 @@ pub spec fn have_distinct_names(settings: [Setting]) -> Bool {
 pub spec fn match_but_for_starts(settings: [Setting], others: [Setting]) -> Bool {
   settings.size == others.size and every i, a in settings {
     b = others[i]
-    a.name == b.name and a.range == b.range and a.scale == b.scale and a.nudge == b.nudge
+    a.goes_on_as(b) and a.nudge == b.nudge
   }
 }
 
 pub spec fn Setting.goes_on_as(self, after: Setting) -> Bool {
-  @name == after.name and @range == after.range and @scale == after.scale
+  @name == after.name
+    and @range == after.range
+    and @scale == after.scale
+    and @multiple_of == after.multiple_of
 }
 
-// Whether `after` is the value itself if the bounds allow it, and otherwise the bound that it
-// passed.
+// Whether `after` is the value itself if it's within the bounds, and otherwise the last value
+// that's allowed before the bound that it passed.
 pub spec fn Setting.brings_in(self, value: Value, after: Value) -> Bool {
-  if @allows(value) { return identical(after, value) }
+  if @surrounds(value) { return identical(after, value) }
 
   match (@range, value, after) {
     (:real(low, high), :real(from), :real(to)) => to == if from < low { low } else { high }
-    (:whole(low, high), :whole(from), :whole(to)) => to == if from < low { low } else { high }
+    (:whole(low, high), :whole(from), :whole(to)) => @allows(after)
+      and if from < low { to - @multiple_of < low } else { to + @multiple_of > high }
     else => false
   }
 }
@@ -205,24 +209,33 @@ internal fn Setting.has_kind_of(self, other: Setting) -> Bool {
   (@range is :whole(_, _)) == (other.range is :whole(_, _))
 }
 
-// Whether the bounds and the scale are the same.
+// Whether the bounds and the scale are the same. A new multiple_of counts as a new scale.
 internal fn Setting.has_range_of(self, other: Setting) -> Bool {
-  @range == other.range and @scale == other.scale
+  @range == other.range and @scale == other.scale and @multiple_of == other.multiple_of
+}
+
+// Whether a revision to this declaration would have to keep a value that isn't a multiple.
+internal fn Setting.clashes_with(self, value: Value) -> Bool {
+  claim result == (@surrounds(value) and not @allows(value))
+
+  (:whole(low, high), :whole(number)) = (@range, value) else return false
+  low <= number <= high and number % @multiple_of != 0
 }
 
 // Returns what a setting with this value becomes when it's declared again. Positions are measured
 // from the start, so it keeps its old start if it keeps its range, and otherwise starts from the
 // value. Either way no arithmetic touches the value.
 internal fn Setting.revised(self, declared: Setting, value: Value) -> Setting {
-  proved require @has_kind_of(declared), @allows(value)
+  proved require @has_kind_of(declared), @allows(value), not declared.clashes_with(value)
   claim never panics
   claim if not @has_range_of(declared) { declared.brings_in(value, result.start) }
 
   if @has_range_of(declared) { return Setting { ..self, nudge: declared.nudge } }
 
-  start: Value = match (declared.range, value) {
-    (:real(low, high), :real(number)) => :real(number.clamp(low, high))
-    (:whole(low, high), :whole(number)) => :whole(number.clamp(low, high))
+  (lowest, highest) = declared.extremes()
+  start: Value = match (lowest, highest, value) {
+    (:real(low), :real(high), :real(number)) => :real(number.clamp(low, high))
+    (:whole(low), :whole(high), :whole(number)) => :whole(number.clamp(low, high))
     else => panic("a revision keeps a setting's kind")
   }
 

@@ -1,6 +1,6 @@
 // Checks whole settings that are kept to multiples of a number.
 
-import knobs { BadSetting, Options, Outcome, Pair, Scale, Setting, Tuner }
+import knobs { BadSetting, Options, Outcome, Pair, ReviseError, Scale, Setting, Tuner }
 import ./helpers { Caller }
 
 fn block(
@@ -108,7 +108,72 @@ test "a declaration is refused if multiple_of is below 1, or its start isn't a m
   expect block(low: -5000, start: -5000) fails BadSetting { flaw: :start_not_multiple, .. }
 }
 
+// Block has moved to 12288, and the run is between rounds.
+fn after_kept_move() -> Caller {
+  var caller = in_confirmation()
+  expect caller.score(8, 3.5, 5.0) == :kept and current(caller) == 12288
+  caller
+}
+
+test "a new multiple_of counts as a new scale" {
+  var caller = after_kept_move()
+  caller.revise([block(multiple_of: 512)])
+  expect current(caller) == 12288 and evidence(caller) == "0.0000 1.0000"
+  expect tried(caller.pair([true])) == "nudge 31232 4096"
+}
+
+test "a new multiple_of drops the steps that had added up, and the same one keeps them" {
+  var caller = after_repeats(block(), Options { pairs_per_move: 2, step_size: 0.06 })
+  expect push_down(edit caller, "nudge 53248 12288") == :stayed
+  (multiple_of, trials) = each((4096, "nudge 32768 28672"), (2048, "nudge 34816 32768"))
+  caller.revise([block(nudge: 0.001, multiple_of: multiple_of)])
+  expect tried(caller.pair([true])) == trials
+}
+
+test "a value outside its new bounds goes to the nearest multiple within them" {
+  var caller = after_kept_move()
+  (setting, value, trials) = each(
+    (block(low: 16384, multiple_of: 8192), 16384, "nudge 32768 16384"),
+    (block(low: 12289, multiple_of: 8192), 16384, "nudge 32768 16384"),
+    (block(low: 16385, multiple_of: 8192), 24576, "nudge 40960 24576"),
+    (block(low: 12289), 16384, "nudge 32768 16384"),
+    (Setting.whole("block", 0, 12287, 0, multiple_of: 5000), 10000, "nudge 10000 5000"),
+    (Setting.whole("block", -99, -1, -50, multiple_of: 10), -10, "nudge -10 -20"),
+  )
+
+  caller.revise([setting])
+  expect current(caller) == value and tried(caller.pair([true])) == trials
+}
+
+test "a revision is refused if a value that it would keep isn't a multiple" {
+  var caller = after_kept_move()
+  before = caller.tuner.save()
+
+  // With a low bound of 12288, the value is within the bounds but below their first multiple.
+  coarse = block(low: each(8192, 12288), multiple_of: 8192)
+  expect caller.revise([coarse], Options {}) fails :not_a_multiple("block")
+  expect caller.tuner.save() == before and evidence(caller) == "9.3000 0.8892"
+
+  pair = caller.pair([true])
+  expect pair.id == 9 and tried(pair) == "nudge 32768 4096"
+  expect caller.revise([each(coarse, block(multiple_of: 512))]) fails :not_between_rounds
+  caller.revise([block(start: 4096)])
+}
+
+test "that refusal names the first such setting in the new list, and comes after the others" {
+  var tuner = Tuner.new(["a", "b", "c"].map(name => Setting.whole(name, -9, 9, -3)), :minimize)
+  (a, b) =
+    (Setting.whole("a", -9, 9, 0, multiple_of: 2), Setting.whole("b", -9, 9, 0, multiple_of: 2))
+  expect tuner.revise([Setting.whole("c", -9, 9, 0, multiple_of: 3), b, a]) fails :not_a_multiple(
+    "b"
+  )
+  expect tuner.revise([a, Setting.real("c", 0.0, 1.0, 0.5)]) fails :changed_kind("c")
+  expect tuner.revise([a, b, b]) fails :duplicate_name("b")
+}
+
 test "refusals say what was wrong" {
+  expect "{ReviseError.not_a_multiple("block")}"
+    == "the setting block has a value that isn't a multiple of its new multiple_of"
   expect "{BadSetting { name: "block", flaw: :multiple_below_one }}"
     == "the setting block needs a multiple_of that's at least 1"
   expect "{BadSetting { name: "block", flaw: :start_not_multiple }}"
