@@ -140,3 +140,31 @@ test "every multiple in a narrow range can be reached, however large" {
     expect setting.value_at(setting.position_of(:whole(low + offset))) == :whole(low + offset)
   }
 }
+
+type Unit = Int where 1 <= it <= 30
+
+test "no multiple within the bounds is nearer than a position's value" (
+  unit: Unit,
+  below: u8,
+  above: u8,
+) {
+  scale = each(Scale.all)
+  start = unit * if scale == :log { 256 } else { each(-2, 0, 5) }
+  (low, high) = (start - Int(below), start + Int(above))
+  setting = Setting.whole("a", low, high, start, scale, multiple_of: unit)
+  for step in -20..=20 {
+    position = F64(step) / 19.0
+    exact = match scale {
+      :linear => F64(start) + position * F64(high - low)
+      :log => F64(start) * (F64(high) / F64(low)).pow(position)
+    }
+
+    :whole(value) = setting.value_at(position) else panic("the setting is whole")
+    expect low <= value <= high and value % unit == 0
+    for other in low..=high {
+      if other % unit == 0 {
+        expect (F64(value) - exact).abs() <= (F64(other) - exact).abs() + 1e-9
+      }
+    }
+  }
+}

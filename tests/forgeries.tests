@@ -44,8 +44,11 @@ data Search {
 
 // A run whose moves have all been undone, with one more pair out that has its first score. After 13
 // pairs that's a confirmation, and after 15 a setting is held.
-fn real_save(pairs: Int) -> Text {
-  settings = [Setting.real("x", 0.01, 1.0, 0.5, :log), Setting.whole("t", 1, 32, 8)]
+fn real_save(pairs: Int, multiple_of: Int = 1) -> Text {
+  settings = [
+    Setting.real("x", 0.01, 1.0, 0.5, :log),
+    Setting.whole("t", 1, 32, 8, multiple_of: multiple_of),
+  ]
   var tuner = Tuner.new(settings, :minimize, Options { pairs_per_move: 2 })
   for done in 0..=pairs {
     pair = tuner.next_pair([true, done % 3 == 0]) else panic("no score is owed")
@@ -70,7 +73,7 @@ test "a forged run that breaks a rule, or has a number out of range, is refused"
 
   edit search = run.search
   bad = each(F64.nan(), F64.infinity(), -F64.infinity())
-  match each(0..32) {
+  match each(0..35) {
     0 => search.settings[0].start = :real(each(bad, 2.0))
     1 => search.settings[1].start = :real(8.5)
     2 => search.settings[0].range = each(Range.real(0.01, bad), :real(0.0, 1.0), :real(1.0, 0.01))
@@ -109,6 +112,13 @@ test "a forged run that breaks a rule, or has a number out of range, is refused"
     28 => run.ledger.slots = Map.of_pairs([(0, run.ledger.slots[13])])
     29 => run.ledger.slots = Map.of_pairs([(13, run.ledger.slots[13]), (12, run.ledger.slots[12])])
     30 => search.settings.clear()
+    31 => search.settings[0].multiple_of = each(0, 2)
+    32 => search.settings[1].multiple_of = each(Int.min_value(), -1, 0, 3)
+    33 => {
+      // This is 2, which is within the bounds but below their first multiple.
+      search.settings[1].multiple_of = 4
+      search.point.positions[1] = -6.0 / 31.0
+    }
     else => {
       run = run_in(real_save(13))
       expect run.search.move is not none
@@ -123,7 +133,10 @@ fn expect_in_bounds(values: Values, settings: [Declared]) {
   for setting in settings {
     match setting.range {
       :real(low, high) => expect low <= values.real(setting.name) <= high
-      :whole(low, high) => expect low <= values.whole(setting.name) <= high
+      :whole(low, high) => {
+        expect low <= values.whole(setting.name) <= high
+        expect values.whole(setting.name) % setting.multiple_of == 0
+      }
     }
   }
 }
@@ -159,7 +172,8 @@ fn expect_refused_or_sound(contents: [u8], edit rng: random.Rng) {
 
 test "a save with any one byte forged is refused, or goes on by the rules" {
   set_time_limit(120s)
-  var contents = contents_of(real_save(each(12, 13, 15))), rng = random.new(1)
+  (pairs, multiple_of) = each((12, 1), (13, 1), (15, 1), (13, 4))
+  var contents = contents_of(real_save(pairs, multiple_of)), rng = random.new(1)
   for at in 0..contents.size {
     byte = contents[at]
     for other in [byte ^ 1, byte ^ 0x40, byte ^ 0x80, 0xff] {

@@ -1,7 +1,8 @@
 // Checks whole settings that are kept to multiples of a number.
 
-import knobs { BadSetting, Options, Outcome, Pair, ReviseError, Scale, Setting, Tuner }
-import ./helpers { Caller }
+import knobs { BadSetting, Options, Outcome, Pair, ReviseError, Scale, Setting, Tuner, Values }
+import random
+import ./helpers { Caller, dials, nearly_always, squares_from }
 
 fn block(
   low: Int = 4096,
@@ -169,6 +170,63 @@ test "that refusal names the first such setting in the new list, and comes after
   )
   expect tuner.revise([a, Setting.real("c", 0.0, 1.0, 0.5)]) fails :changed_kind("c")
   expect tuner.revise([a, b, b]) fails :duplicate_name("b")
+}
+
+fn cost(values: Values) -> F64 {
+  size = values.whole("block")
+  expect size % 4096 == 0
+  (F64(size - 81920) / 32768.0).powi(2) + squares_from(0.2, values.entries[1..])
+}
+
+test "block is tuned beside three dials" {
+  set_time_limit(120s)
+  always_restarts = each(false, true)
+  expect nearly_always(seed => {
+    var caller = Caller { tuner: Tuner.new([block()] + dials(3), :minimize), always_restarts }
+    var rng = random.new(seed)
+    for _ in 0..600 {
+      pair = caller.pair(List.filled_by(4, _ => rng.chance(0.5)))
+      first = cost(pair.first) + 0.01 * rng.normal()
+      _ = caller.score(pair.id, first, cost(pair.second) + 0.01 * rng.normal())
+    }
+
+    best = caller.tuner.confirmed()
+    best.whole("block") is 77824 | 81920 | 86016 and cost(best) < 0.05
+  })
+}
+
+// Scaling by a power of two is exact, so the two runs round alike.
+test "a run in multiples of 4096 goes as one that counts them does" (seed: u32, scale: Scale) {
+  var rng = random.new(seed)
+  low = if scale == :log { 1 + rng.below(5) } else { rng.below(40) - 30 }
+  high = low + rng.below(40)
+  start = low + rng.below(high - low + 1)
+  nudge = [0.001, 0.15, 1.0][rng.below(3)]
+  counted = Setting.whole("block", low, high, start, scale, nudge)
+  sized = Setting.whole("block", low * 4096, high * 4096, start * 4096, scale, nudge, 4096)
+  options = Options { pairs_per_move: 2, tolerance: 0.0 }
+  var counts = Caller {
+    tuner: Tuner.new([counted] + dials(1), :minimize, options),
+    always_restarts: false,
+  }
+
+  var sizes = Caller {
+    tuner: Tuner.new([sized] + dials(1), :minimize, options),
+    always_restarts: false,
+  }
+
+  for _ in 0..200 {
+    signs = [rng.chance(0.5), rng.chance(0.5)]
+    (count, size) = (counts.pair(signs), sizes.pair(signs))
+    expect size.first.whole("block") == count.first.whole("block") * 4096
+    expect size.second.whole("block") == count.second.whole("block") * 4096
+
+    lead = rng.normal()
+    expect sizes.score(size.id, lead, 0.0) == counts.score(count.id, lead, 0.0)
+    expect current(sizes) == current(counts) * 4096
+    expect sizes.tuner.influences() == counts.tuner.influences()
+    expect sizes.tuner.held() == counts.tuner.held()
+  }
 }
 
 test "refusals say what was wrong" {

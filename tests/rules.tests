@@ -1,7 +1,8 @@
 // Calls the tuner as a careless pool of workers would, and checks the rules from the outside.
 
 import knobs {
-  Entry, Goal, Influence, Options, Outcome, Pair, Scale, Setting, Side, Tuner, Value, Values,
+  Entry, Goal, Influence, Options, Outcome, Pair, ReviseError, Scale, Setting, Side, Tuner, Value,
+  Values,
 }
 import random
 import ./helpers { report_trial, restarted }
@@ -17,11 +18,14 @@ fn awkward_settings() -> List<Setting> {
     Setting.whole("negative", -7, -2, -7),
     Setting.whole("all", Int.min_value(), Int.max_value(), Int.max_value() - 1),
     Setting.whole("size", 1, Int.max_value(), 3, :log),
+    Setting.whole("thirds", Int.min_value(), Int.max_value(), -3, multiple_of: 3),
+    Setting.whole("pages", 1, 100_000, 8192, :log, multiple_of: 4096),
+    Setting.whole("lonely", -6, 6, 0, multiple_of: 7),
   ]
 }
 
-// Some of the awkward settings in any order, where some have new bounds, a new scale or a new
-// nudge.
+// Some of the awkward settings in any order, where some have new bounds, a new scale, a new
+// nudge or a new multiple_of.
 fn random_revision(edit rng: random.Rng) -> List<Setting> {
   var settings = List<Setting>()
   for setting in awkward_settings() {
@@ -38,6 +42,7 @@ fn random_revision(edit rng: random.Rng) -> List<Setting> {
 
 const real_bounds: List<F64> = [-F64.max_value(), -0.0, 5e-324, 0.1, 0.3, 0.7, 1e300]
 const whole_bounds: List<Int> = [Int.min_value(), -5, 0, 1, 3, Int.max_value() - 2, Int.max_value()]
+const units: List<Int> = [1, 2, 3, 4096, Int.max_value()]
 
 fn with_random_range(setting: Setting, nudge: F64, edit rng: random.Rng) -> Setting {
   [low, high] = [rng.below(7), rng.below(7)].sorted() else panic("there are two")
@@ -55,16 +60,39 @@ fn with_random_range(setting: Setting, nudge: F64, edit rng: random.Rng) -> Sett
     }
     :whole(_, _) => {
       (least, most) = (whole_bounds[low], whole_bounds[high])
-      Setting.whole(setting.name, least, most, most, scale, nudge)
+      unit = if setting.multiple_of == 1 { 1 } else { units[rng.below(units.size)] }
+      if i128(most) - most.floor_mod(unit) < least { return setting }
+      Setting.whole(setting.name, least, most, most - most.floor_mod(unit), scale, nudge, unit)
     }
   }
+}
+
+// The first setting whose value is within its new bounds, but isn't a multiple.
+fn first_clash(before: Values, settings: [Setting]) -> Text? {
+  for setting in settings {
+    (:whole(low, high), some(:whole(n))) = (setting.range, before.get(setting.name)) else continue
+    if low <= n <= high and n % setting.multiple_of != 0 { return setting.name }
+  }
+
+  none
 }
 
 fn expect_revised_values(after: Values, before: Values, settings: [Setting]) {
   wanted = settings.map(setting => {
     value: Value = match (setting.range, before.get(setting.name) else setting.start) {
       (:real(low, high), :real(x)) => :real(if x < low { low } else if x > high { high } else { x })
-      (:whole(low, high), :whole(n)) => :whole(max(low, min(n, high)))
+      (:whole(low, high), :whole(n)) => {
+        unit = setting.multiple_of
+        :whole(
+          if n < low {
+            low.ceil_div(unit) * unit
+          } else if n > high {
+            high.floor_div(unit) * unit
+          } else {
+            n
+          }
+        )
+      }
       else => panic("no setting changes its kind")
     }
 
@@ -74,11 +102,19 @@ fn expect_revised_values(after: Values, before: Values, settings: [Setting]) {
   expect after.entries == wanted
 }
 
+fn refusal(edit tuner: Tuner, settings: [Setting]) -> ReviseError? {
+  tuner.revise(settings) catch e { return e }
+  none
+}
+
 fn expect_in_bounds(values: Values, settings: [Setting]) {
   for setting in settings {
     match setting.range {
       :real(low, high) => expect low <= values.real(setting.name) <= high
-      :whole(low, high) => expect low <= values.whole(setting.name) <= high
+      :whole(low, high) => {
+        expect low <= values.whole(setting.name) <= high
+        expect values.whole(setting.name) % setting.multiple_of == 0
+      }
     }
   }
 }
@@ -184,6 +220,13 @@ test "the rules hold through crashes, and late, repeated, lost and absurd scores
     if outcome is :stayed | :kept | :undone and rng.chance(revision_rate) {
       unrevised = tuner.current()
       settings = random_revision(edit rng)
+      while first_clash(unrevised, settings) is some(name) {
+        save = tuner.save()
+        expect refusal(edit tuner, settings) == :not_a_multiple(name)
+        expect tuner.save() == save
+        settings = random_revision(edit rng)
+      }
+
       tuner.revise(settings, Options { pairs_per_move: 1 + rng.below(3) })
       expect_revised_values(tuner.current(), unrevised, settings)
       tuner = restarted(tuner)

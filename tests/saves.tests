@@ -60,6 +60,7 @@ fn awkward_settings() -> List<Setting> {
     Setting.real("é", 1e-300, 1e300, 1.0, :log),
     Setting.whole("\"", 1, 9, 2, :log),
     Setting.real("\n", 0.0, 1.0, 0.5),
+    Setting.whole("tens", -95, 95, -20, multiple_of: 10),
   ]
 }
 
