@@ -287,6 +287,12 @@ internal fn Setting.clamp(self, position: F64) -> F64 {
 // The lowest and the highest value that's allowed. They're the bounds, unless those aren't
 // multiples.
 fn Setting.extremes(self) -> (Value, Value) {
+  claim never panics
+  claim @allows(result.0) and @allows(result.1)
+  claim if (@range, result) is (:whole(low, high), (:whole(lowest), :whole(highest))) {
+    lowest - @multiple_of < low and highest + @multiple_of > high and lowest <= highest
+  }
+
   match @range {
     :real(low, high) => (:real(low), :real(high))
     // Dividing by 1 would slow down every trial of an ordinary whole setting.
@@ -340,8 +346,11 @@ fn whole_distance(from: Int, to: Int, scale: Scale) -> F64 {
   (offset.abs() / F64(min(from, to))).log1p().copysign(offset)
 }
 
-// Rounds to a multiple of `unit`, which low, high and start have to be.
+// Rounds to the nearest multiple of `unit`.
 fn whole_at(low: Int, high: Int, start: Int, unit: Int, scale: Scale, distance: F64) -> Int {
+  proved require unit >= 1, low <= high, low % unit == 0, high % unit == 0, start % unit == 0
+  claim low <= result <= high and result % unit == 0
+
   (number, offset) = match scale {
     :linear => (F64(start) + distance, distance)
     :log => (F64(start) * distance.exp(), F64(start) * distance.expm1())
