@@ -70,6 +70,8 @@ None.
 - A setting that has seemed to matter goes on doing so, even once its slope is gone.
 - A save's version is read before its checksum, so a changed digit there is refused as an unknown
   version. The whitespace that's ignored around a save is Unicode's.
+- Every save now holds `multiple_of`, and is still version 1. One without it is read as having 1. A
+  release from before `multiple_of` refuses today's saves, as `:impossible_run`.
 - A save is ASCII, whatever the settings are named. It isn't secret or signed, so one that's forged
   is accepted if its run keeps the rules above and its numbers are in range.
 - A save that has used over half of the 2^56 ids is refused. No real run gets that far, and a forged

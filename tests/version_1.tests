@@ -46,3 +46,20 @@ test "a version 1 save, with a hold, a scored repeat, a crash and a pair with no
     == [("x", 3.392392009030635, 0.28876705435715605), ("t", 0.861111111111111, 1.0)]
   expect tuner.next_pair([true, true]) is some(next) and next.id == 20
 }
+
+// The release that added multiple_of wrote this one, and it has to be read for good too. Its block
+// is at 32768, in multiples of 4096, and has taken one step that was too small to change it.
+const with_multiples: Text = [
+  "knobs-save:1:gpqo8PKKDhNfGIRJ3WU/dBl+7YCNgzviPfehBt8wHUD0YeaeZrEO9kVibG9ja+IzMzMzMzPDP8Evchk",
+  "AgMDFRBkAEMIvchkAEBoAAALggn3A4evxAgAAAAAAAAhAAAAAAAAACEDxBQAAAAAAAAAAAAAAAAAAAAAAAAAAAAAAAAA",
+  "AAAAAAAAAAAAAAAAAAAABgaPW8QHRExw9wdGDv8BqrwGDOl6regPW4gAAAAAAAABAAuK4HoXrUbiuP4EUnqEG8QbfMMt",
+  "l/L4B1Gby4gAAAAAAAABARWJsb2Nr4gAAAAAAAABAAuKamZmZmZkiQOIoKf6WDBO+P4MgB4ciD6AA8QEAAAAAAAAAAEE",
+  "Aggs82PQIYA==:00f71619",
+].join("")
+
+test "a version 1 save, with a setting that's kept to multiples" {
+  var tuner = Tuner.resume(with_multiples)
+  expect "{tuner.current()}" == "block=32768"
+  expect tuner.next_pair([true]) is some(pair)
+    and "{pair.first}, {pair.second}" == "block=49152, block=12288"
+}
