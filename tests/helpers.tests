@@ -1,6 +1,8 @@
 // What the tests of whole runs share.
 
-import knobs { Entry, Options, Outcome, Pair, Setting, Side, Tuner, Values }
+import knobs {
+  BadSetting, Entry, LookupError, Options, Outcome, Pair, Setting, Side, Tuner, Values,
+}
 import random
 
 // Reports a score, or for none a crash.
@@ -85,6 +87,46 @@ pub fn Caller.score(edit self, id: Int, first: F64?, second: F64?) -> Outcome {
 pub fn Caller.revise(edit self, settings: [Setting], options: Options? = none) {
   @tuner.revise(settings, options)
   @end_call()
+}
+
+// Runs a number of pairs with random signs, and returns the last outcome. A cost of none is a
+// crash.
+pub fn Caller.run(
+  edit self,
+  pairs: Int,
+  noise: F64,
+  edit rng: random.Rng,
+  cost: fn(Values) -> F64? fails LookupError,
+) -> Outcome {
+  var outcome = Outcome.recorded
+  for _ in 0..pairs {
+    pair = @pair(@tuner.current().entries.map(_ => rng.chance(0.5)))
+    first = cost(pair.first).map(score => score + noise * rng.normal())
+    outcome = @score(pair.id, first, cost(pair.second).map(score => score + noise * rng.normal()))
+  }
+
+  outcome
+}
+
+// Counts the good runs among 20 seeds. The first is also run with a restart after every call, and
+// has to end in the same way.
+pub fn good_runs<E>(
+  settings: [Setting],
+  is_good: fn(edit Caller, edit random.Rng) -> Bool fails E,
+) -> Int fails E | BadSetting {
+  var good = 0
+  for seed in 0..20 {
+    var caller = Caller { tuner: Tuner.new(settings, :minimize), always_restarts: false }
+    var restarting = Caller { ..caller, always_restarts: true }
+    var rng = random.new(seed), same_rng = random.new(seed)
+    if is_good(edit caller, edit rng) { good += 1 }
+    if seed == 0 {
+      _ = is_good(edit restarting, edit same_rng)
+      expect restarting.tuner.save() == caller.tuner.save()
+    }
+  }
+
+  good
 }
 
 // A dial x at 0.5, whose five repeats have tied. Pairs 6 and 7 are out, and 6 has its first score.
