@@ -1,7 +1,8 @@
 // Checks that a setting is tuned to a best value that's near a bound, or on one.
 
-import knobs { Setting }
-import ./helpers { dials, good_runs, squares_from }
+import knobs { Options, Setting, Tuner, Values }
+import random
+import ./helpers { Caller, dials, good_runs, squares_from }
 
 test "a dial is tuned to a best value near either bound" {
   set_time_limit(120s)
@@ -56,4 +57,49 @@ test "dials that start on a bound leave it, even through loud noise" {
   })
 
   expect good >= 18
+}
+
+type Kind = real | log | whole | multiples
+
+// In thousandths of the range. Nearer than 40 is the limit that README.md gives.
+type Margin = Int where 40 <= it <= 200
+type Place = Int where 0 <= it <= 1000
+
+fn Kind.setting(self, start: Place) -> Setting {
+  match self {
+    :real => Setting.real("x", -500.0, 500.0, F64(start - 500))
+    :log => Setting.real("x", 1.0, 1024.0, (F64(start) / 100.0).exp2(), :log)
+    :whole => Setting.whole("x", 0, 1000, start)
+    :multiples => Setting.whole("x", -3, 7003, 7 * start, multiple_of: 7)
+  }
+}
+
+fn Kind.place(self, values: Values) -> F64 {
+  match self {
+    :real => values.real("x") + 500.0
+    :log => values.real("x").log2() * 100.0
+    :whole => F64(values.whole("x"))
+    :multiples => F64(values.whole("x") / 7)
+  }
+}
+
+test "any kind of setting is tuned to its best beside either bound, from any start" (
+  kind: Kind,
+  margin: Margin,
+  is_high: Bool,
+  start: Place,
+  seed: u32,
+) {
+  best = F64(if is_high { 1000 - margin } else { margin })
+  tuner = Tuner.new([kind.setting(start)], :minimize, Options { pairs_per_move: 2 })
+  var caller = Caller { tuner, always_restarts: false }, rng = random.new(seed)
+
+  // Noise keeps a setting wandering, so this looks at the middle of where it has been lately.
+  var places = List<F64>()
+  for _ in 0..80 {
+    _ = caller.run(10, 50.0, edit rng, values => (kind.place(values) - best).powi(2))
+    places.push(kind.place(caller.tuner.confirmed()))
+  }
+
+  expect places[40..].sorted_by(place => place)[20].is_near(best, 5.0)
 }
