@@ -19,7 +19,8 @@ None.
 11. A resumed run goes on exactly as if it had never stopped, and later releases read today's saves.
 12. No text, however it was made, panics or resumes into a tuner that breaks one of these rules.
 13. A revision never changes a value that's within its new bounds.
-14. A run in which every `multiple_of` is 1 goes exactly as it did before there were multiples.
+14. A run in which no nudge reaches a bound, and no pair has two crashes, gets the trials, moves and
+    p-values that it got from the releases that saved as version 1.
 
 ## Other rules that a user would notice
 - A setting declares both a `scale`, linear or logarithmic, and the size of its `nudge`.
@@ -43,7 +44,11 @@ None.
 - After n moves, steps have shrunk by (1 + n/20)^0.602 and nudges by (1 + n/20)^0.101. A move that
   was undone counts as four, and one that changed no value still counts as one.
 - A round in which every nudge ties moves nothing and shrinks nothing.
-- A nudge stops at a bound, so near one the two trials aren't equally far from the current value.
+- Where a nudge would pass a bound, both trials reach only as far as that bound is, but at least a
+  quarter of the nudge. A trial still stops at the bound. If a float couldn't show the shorter nudge,
+  the full one is used.
+- A shortened nudge doesn't shorten the step, which goes by how far apart the full nudges would be,
+  each stopped at its bound.
 - A real setting isn't tuned if its nudge is too small to change its value as a float.
 - A whole setting goes to the nearest multiple that's within its bounds. That's nearest by difference,
   even on a log scale.

@@ -10,7 +10,7 @@ test "the demo reaches the best latency, and names the four settings that matter
     "the settings that seem to matter:",
     "  compress = 1",
     "  threads = 12",
-    "  cache_mb = 1879",
+    "  cache_mb = 1881",
     "  fill_factor = 0.85",
   ]
 }

@@ -13,6 +13,10 @@ pub Point is Bytes
 // positions, after any rounding and after a bound has cut the nudge short.
 data Bracket { lower: Value, upper: Value, width: F64 }
 
+// A nudge that's shortened near a bound keeps this much of its length, or noise would hide the way
+// back from the bound.
+const least_share = 0.25
+
 pub spec fn Point.fits(self, settings: [Setting]) -> Bool { @positions.size == settings.size }
 
 pub spec fn Point.position(self, index: Int) -> F64? { @positions.get(index) }
@@ -63,7 +67,7 @@ pub fn Point.nudged(
   claim result.fit(settings)
 
   entries = List.filled_by(settings.size, i => {
-    around = bracket(settings[i], @positions[i], held[i], reach)
+    around = tried(settings[i], @positions[i], held[i], reach)
     Entry {
       name: settings[i].name,
       value: if signs[i] == up { around.upper } else { around.lower },
@@ -73,7 +77,16 @@ pub fn Point.nudged(
   Values { entries }
 }
 
-// Returns the width of each setting's bracket.
+// Returns the width of each bracket that `nudged` tries, which a slope is measured across.
+pub fn Point.tried_widths(self, settings: [Setting], held: [Bool], reach: F64) -> List<F64> {
+  proved require @fits(settings), held.size == settings.size
+  claim result.size == settings.size
+
+  List.filled_by(settings.size, i => tried(settings[i], @positions[i], held[i], reach).width)
+}
+
+// Returns the width of each setting's bracket before it's shortened. Steps go by this, since a
+// setting whose steps were shortened as well would be slow to leave a bound.
 pub fn Point.widths(self, settings: [Setting], held: [Bool], reach: F64) -> List<F64> {
   proved require @fits(settings), held.size == settings.size
   claim result.size == settings.size
@@ -88,6 +101,27 @@ pub fn Point.moved(self, settings: [Setting], steps: [F64]) -> Point {
 
   positions = List.filled_by(settings.size, i => settings[i].clamp(@positions[i] + steps[i]))
   Point { positions }
+}
+
+// Two trials show the slope midway between them. So where a bound would cut one nudge short, both
+// are shortened alike, or the setting would be steered by the slope at some other value.
+fn tried(setting: Setting, position: F64, is_held: Bool, reach: F64) -> Bracket {
+  claim setting.allows(result.lower) and setting.allows(result.upper)
+  claim if setting.is_free_whole() and not is_held { result.lower != result.upper }
+  claim if bracket(setting, position, is_held, reach).width > 0.0 {
+    not identical(result.lower, result.upper)
+  }
+
+  room = setting.room(position)
+  shortened = max(room / setting.nudge, least_share * reach)
+  if shortened < reach {
+    around = bracket(setting, position, is_held, shortened)
+
+    // A float may be too coarse to show the shorter nudge.
+    if around.width > 0.0 { return around }
+  }
+
+  bracket(setting, position, is_held, reach)
 }
 
 fn bracket(setting: Setting, position: F64, is_held: Bool, reach: F64) -> Bracket {

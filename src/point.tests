@@ -29,10 +29,24 @@ test "a held setting keeps its value, even if it's whole and lies between two" {
   expect point.widths(settings, [true, false], 1.0) == [0.0, 0.5]
 }
 
-test "a bound cuts a nudge short, and the width says so" {
-  settings = [Setting.real("a", 0.0, 8.0, 1.0, nudge: 0.25)]
-  expect trials(settings[0]) == "a=0 a=3"
-  expect Point.start(settings).widths(settings, [false], 1.0) == [0.375]
+test "near a bound both nudges are shortened, to no less than a quarter, and steps aren't" {
+  (start, values, tried_width, width) = each(
+    (2.0, "a=0 a=4", 0.5, 0.5),
+    (1.0, "a=0 a=2", 0.25, 0.375),
+    (7.0, "a=6 a=8", 0.25, 0.375),
+    (0.25, "a=0 a=0.75", 0.09375, 0.28125),
+    (8.0, "a=7.5 a=8", 0.0625, 0.25),
+  )
+
+  settings = [Setting.real("a", 0.0, 8.0, start, nudge: 0.25)]
+  expect trials(settings[0]) == values
+  expect Point.start(settings).tried_widths(settings, [false], 1.0) == [tried_width]
+  expect Point.start(settings).widths(settings, [false], 1.0) == [width]
+}
+
+test "a nudge isn't shortened if a float couldn't show it then" {
+  expect trials(Setting.real("a", 1.0, 2.0, 1.0, nudge: 1.06 * F64.epsilon()))
+    == "a=1 a=1.0000000000000004"
 }
 
 test "a whole setting is tried at two values, however small its nudge" {

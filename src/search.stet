@@ -206,6 +206,8 @@ fn Search.reach(self) -> F64 { @decay(nudge_decay) }
 
 fn Search.widths(self) -> List<F64> { @point.widths(@settings, @stall.held, @reach()) }
 
+fn Search.tried_widths(self) -> List<F64> { @point.tried_widths(@settings, @stall.held, @reach()) }
+
 fn Search.decay(self, power: F64) -> F64 { (1.0 + F64(@age) / settling_age).pow(-power) }
 
 fn Search.repeats(self) -> Int {
@@ -274,18 +276,19 @@ pub spec fn Search.has_counted(self, pairs: [Scored], before: Search) -> Bool {
   identical(@spread.nudge_gaps, nudge_gaps_after(pairs, before.spread.nudge_gaps))
     and identical(@spread.repeat_gaps, repeat_gaps_after(pairs, before.spread.repeat_gaps))
     and (any measured: Round {
-      @is_total(measured, nudges_in(pairs), before)
+      @is_total(measured, nudges_in(pairs), before.tried_widths())
         and @evidence.has_added(before.evidence, measured, before.stall.held)
     })
     and any round: Round {
       crashes = crashes_in(pairs, before.goal, round.typical_gap)
-      @is_total(round, nudges_in(pairs) + crashes, before) and @has_stepped_by(round, before)
+      @is_total(round, nudges_in(pairs) + crashes, before.widths())
+        and @has_stepped_by(round, before)
     }
 }
 
-spec fn Search.is_total(self, round: Round, nudges: [Nudge], before: Search) -> Bool {
+spec fn Search.is_total(self, round: Round, nudges: [Nudge], widths: [F64]) -> Bool {
   round.adds_up(nudges)
-    and identical(round.widths, before.widths())
+    and identical(round.widths, widths)
     and identical(round.typical_gap, @spread.typical_gap() else 1.0)
 }
 
@@ -488,7 +491,7 @@ fn Search.propose(edit self, pairs: [Scored]) -> Outcome {
   typical_gap = @spread.typical_gap()
   unit = typical_gap else 1.0
   widths = @widths()
-  @evidence.add(Round.of(nudges, widths, unit), @stall.held)
+  @evidence.add(Round.of(nudges, @tried_widths(), unit), @stall.held)
   @rounds += 1
 
   // Crashes steer the move, and that alone.

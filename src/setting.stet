@@ -284,6 +284,14 @@ internal fn Setting.clamp(self, position: F64) -> F64 {
   position.clamp(@position_of(lowest), @position_of(highest))
 }
 
+// How far a position is from the nearer extreme.
+internal fn Setting.room(self, position: F64) -> F64 {
+  claim never panics
+
+  (lowest, highest) = @extremes()
+  min(position - @position_of(lowest), @position_of(highest) - position)
+}
+
 // The lowest and the highest value that's allowed. They're the bounds, unless those aren't
 // multiples.
 fn Setting.extremes(self) -> (Value, Value) {

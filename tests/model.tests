@@ -75,13 +75,23 @@ fn Model.trials(self, purpose: Purpose, signs: [Bool]) -> (List<F64>, List<F64>)
   }
 }
 
+fn Model.full_nudge(self, dial: Dial) -> F64 {
+  if @held.has(dial.name) { 0.0 } else { dial.nudge * (dial.high - dial.low) / @shrinkage(0.101) }
+}
+
 fn Model.nudged(self, goes_up: [Bool]) -> List<F64> {
   List.filled_by(@dials.size, i => {
-    dial = @dials[i]
-    if @held.has(dial.name) { return @confirmed[i] }
-    nudge = dial.nudge * (dial.high - dial.low) / @shrinkage(0.101)
-    (@confirmed[i] + if goes_up[i] { nudge } else { -nudge }).clamp(dial.low, dial.high)
+    (dial, value) = (@dials[i], @confirmed[i])
+    full = @full_nudge(dial)
+    nudge = min(value - dial.low, dial.high - value).clamp(full / 4.0, full)
+    (value + if goes_up[i] { nudge } else { -nudge }).clamp(dial.low, dial.high)
   })
+}
+
+// How far apart a dial's trials would be with full nudges, each stopped at its bound.
+fn Model.stride(self, index: Int) -> F64 {
+  (dial, value) = (@dials[index], @confirmed[index])
+  min(@full_nudge(dial), dial.high - value) + min(@full_nudge(dial), value - dial.low)
 }
 
 // How much higher a setting was in the first trial than in the second.
@@ -156,7 +166,7 @@ fn Model.finish_round(edit self, runs: [Run]) -> Outcome {
 
   noise = if @untied_gaps.is_empty() { 0.0 } else { @noise() else 0.0 }
   moved = List.filled_by(@dials.size, i => {
-    pull = total(nudges, nudge => nudge.gap * nudge.lead(@dials[i]) / 2.0) / F64(nudges.size)
+    pull = rise(nudges, @dials[i]) * typical * @stride(i) / 2.0 / F64(nudges.size)
     step = direction * @step_size() * pull / (typical + noise)
     (@confirmed[i] + step).clamp(@dials[i].low, @dials[i].high)
   })

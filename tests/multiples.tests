@@ -120,7 +120,13 @@ test "a new multiple_of counts as a new scale" {
   var caller = after_kept_move()
   caller.revise([block(multiple_of: 512)])
   expect current(caller) == 12288 and evidence(caller) == "0.0000 1.0000"
-  expect tried(caller.pair([true])) == "nudge 31232 4096"
+  expect tried(caller.pair([true])) == "nudge 20480 4096"
+}
+
+test "a new multiple_of is what the trials are rounded to" {
+  var caller = after_kept_move()
+  caller.revise([block(nudge: 0.05, multiple_of: 512)])
+  expect tried(caller.pair([true])) == "nudge 18432 6144"
 }
 
 test "a new multiple_of drops the steps that had added up, and the same one keeps them" {
@@ -134,10 +140,10 @@ test "a new multiple_of drops the steps that had added up, and the same one keep
 test "a value outside its new bounds goes to the nearest multiple within them" {
   var caller = after_kept_move()
   (setting, value, trials) = each(
-    (block(low: 16384, multiple_of: 8192), 16384, "nudge 32768 16384"),
-    (block(low: 12289, multiple_of: 8192), 16384, "nudge 32768 16384"),
-    (block(low: 16385, multiple_of: 8192), 24576, "nudge 40960 24576"),
-    (block(low: 12289), 16384, "nudge 32768 16384"),
+    (block(low: 16384, multiple_of: 8192), 16384, "nudge 24576 16384"),
+    (block(low: 12289, multiple_of: 8192), 16384, "nudge 24576 16384"),
+    (block(low: 16385, multiple_of: 8192), 24576, "nudge 32768 24576"),
+    (block(low: 12289), 16384, "nudge 20480 16384"),
     (Setting.whole("block", 0, 12287, 0, multiple_of: 5000), 10000, "nudge 10000 5000"),
     (Setting.whole("block", -99, -1, -50, multiple_of: 10), -10, "nudge -10 -20"),
   )
@@ -156,7 +162,7 @@ test "a revision is refused if a value that it would keep isn't a multiple" {
   expect caller.tuner.save() == before and evidence(caller) == "9.3000 0.8892"
 
   pair = caller.pair([true])
-  expect pair.id == 9 and tried(pair) == "nudge 32768 4096"
+  expect pair.id == 9 and tried(pair) == "nudge 20480 4096"
   expect caller.revise([each(coarse, block(multiple_of: 512))]) fails :not_between_rounds
   caller.revise([block(start: 4096)])
 }

@@ -68,8 +68,8 @@ test "with new bounds, a setting keeps its value or takes the nearer bound, and 
   x = value_of(caller, "x")
   (low, high, value, trials) = each(
     (0.0, 2.0, x, "nudge 0.6485 0.0515"),
-    (0.4, 1.0, 0.4, "nudge 0.4896 0.4000"),
-    (0.0, 0.3, 0.3, "nudge 0.3000 0.2552"),
+    (0.4, 1.0, 0.4, "nudge 0.4224 0.4000"),
+    (0.0, 0.3, 0.3, "nudge 0.3000 0.2888"),
     (0.5, 0.5, 0.5, "nudge 0.5000 0.5000"),
   )
 

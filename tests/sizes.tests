@@ -118,17 +118,30 @@ test "a whole setting is nudged by its share of the range, wherever it starts" (
   )
 }
 
-test "a wide nudge reaches across a range whose width overflows" {
+test "a wide nudge and its move reach across a range whose width overflows" {
   most = F64.max_value()
   real = Setting.real("x", -most, most, most, nudge: 0.75)
   log = Setting.real("x", 1e-300, 1e300, 1e300, :log, 0.75)
   whole = Setting.whole("x", Int.min_value(), Int.max_value(), Int.max_value(), nudge: 0.75)
   whole_log = Setting.whole("x", 1, 1 << 62, 1 << 62, :log, 60.0 / 62.0)
 
-  expect (lower_trial(real).real("x") / most).is_near(-0.5, 1e-9)
-  expect (lower_trial(log).real("x") / 1e-150).is_near(1.0, 1e-9)
-  expect (F64(lower_trial(whole).whole("x")) / F64(1 << 62)).is_near(-1.0, 1e-9)
-  expect lower_trial(whole_log).whole("x") == 4
+  // From a bound, a trial reaches a quarter of a nudge.
+  expect (lower_trial(real).real("x") / most).is_near(0.625, 1e-9)
+  expect lower_trial(log).real("x").log10().is_near(187.5, 1e-10)
+  expect (F64(lower_trial(whole).whole("x")) / F64(1 << 62)).is_near(1.25, 1e-9)
+  expect (F64(lower_trial(whole_log).whole("x")) / F64(1 << 47)).is_near(1.0, 1e-9)
+
+  expect (a_nudge_down(real).real("x") / most).is_near(-0.5, 1e-9)
+  expect (a_nudge_down(log).real("x") / 1e-150).is_near(1.0, 1e-9)
+  expect (F64(a_nudge_down(whole).whole("x")) / F64(1 << 62)).is_near(-1.0, 1e-9)
+  expect a_nudge_down(whole_log).whole("x") == 4
+}
+
+// Moves a setting from its high bound by one whole nudge.
+fn a_nudge_down(setting: Setting) -> Values {
+  var tuner = Tuner.new([setting], :minimize, Options { pairs_per_move: 1, step_size: 2.0 })
+  _ = play(edit tuner, [1.0])
+  tuner.current()
 }
 
 fn lower_trial(setting: Setting) -> Values {
