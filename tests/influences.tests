@@ -1,6 +1,7 @@
 // Checks that a slope is what its pairs measured, unless one of them had a wild score.
 
-import knobs { Outcome, Setting, Tuner, Values }
+import knobs { LookupError, Options, Outcome, Pair, Setting, Tuner, Values }
+import random
 import ./helpers { Caller, dials, good_runs, squares_from }
 
 fn slope_of(caller: Caller, name: Str) -> F64 {
@@ -74,4 +75,92 @@ test "a switch that's often held shows its worth" {
   })
 
   expect good >= 18
+}
+
+// A power of ten.
+type Magnitude = Int where -30 <= it <= 30
+type RoundSize = Int where 1 <= it <= 12
+type RoundCount = Int where 1 <= it <= 5
+
+// Plays a round. The moves are undone, so that x0 stays where a float can show its nudges.
+fn play_round(edit caller: Caller, scores: fn(Pair, Int) -> (F64?, F64?) fails LookupError) {
+  var nudges = 0, outcome = Outcome.recorded
+  while outcome is :recorded | :moved {
+    pair = caller.pair([nudges % 3 == 0])
+    (first, second): (F64?, F64?) = match pair.purpose {
+      :repeat => (0.0, 0.0)
+      :confirm => (none, 0.0)
+      :nudge => scores(pair, nudges)
+    }
+
+    if pair.purpose == :nudge { nudges += 1 }
+    outcome = caller.score(pair.id, first, second)
+  }
+}
+
+// Returns a run that has had gaps of this size, and whose dial's slope has just begun afresh.
+fn after_gaps(size: Magnitude, pairs_per_move: RoundSize, seed: u32) -> Caller {
+  tuner = Tuner.new([Setting.real("x0", 0.0, 2.0, 0.5)], :minimize)
+  var caller = Caller { tuner, always_restarts: false }, rng = random.new(seed)
+  for _ in 0..rng.below(6) {
+    play_round(edit caller, (_, _) => (10.0.powi(size) * rng.normal(), 0.0))
+  }
+
+  caller.revise(dials(1), Options { pairs_per_move })
+  caller
+}
+
+test "pairs that agree give their slope, whatever the gaps were before and however far they reach" (
+  before: Magnitude,
+  after: Magnitude,
+  pairs_per_move: RoundSize,
+  rounds: RoundCount,
+  seed: u32,
+) {
+  var caller = after_gaps(before, pairs_per_move, seed), rng = random.new(seed)
+  slope = 10.0.powi(after)
+  for _ in 0..rounds {
+    caller.revise([Setting.real("x0", 0.0, 1.0, 0.5, nudge: 0.01.pow(rng.float()))])
+    play_round(edit caller, (pair, _) => {
+      (slope * pair.first.real("x0"), slope * pair.second.real("x0"))
+    })
+
+    expect slope_of(caller, "x0").is_near(slope, 1e-9 * slope)
+  }
+}
+
+type Nudge = Int where 0 <= it < 8
+type Crashes = Int where 0 <= it <= 7
+
+test "one wild score among eight nudges counts as at most three, even if others crash" (
+  before: Magnitude,
+  after: Magnitude,
+  rounds: RoundCount,
+  wild: Nudge,
+  crashes: Crashes,
+  seed: u32,
+) {
+  var caller = after_gaps(before, 8, seed)
+  slope = 10.0.powi(after)
+  wild_score = each(1e60, -F64.max_value())
+  for round in 1..=rounds {
+    play_round(edit caller, (pair, nudge) => {
+      (first, second) = (slope * pair.first.real("x0"), slope * pair.second.real("x0"))
+      if round < rounds { return (first, second) }
+      if nudge == wild { return (wild_score, second) }
+      if (nudge - wild).floor_mod(8) <= crashes { (none, second) } else { (first, second) }
+    })
+  }
+
+  // A setting's one and only pair agrees with itself, so nothing shows that it's wild.
+  pairs = 8 * rounds - crashes
+  if pairs == 1 { return }
+  expect slope_of(caller, "x0").is_near(slope, 4.1 * slope / F64(pairs))
+}
+
+test "one wild score among ties doesn't give a slope" {
+  var caller = one_dial()
+  for _ in 0..each(0, 3) { play_round(edit caller, (_, _) => (1.0, 1.0)) }
+  play_round(edit caller, (_, nudge) => (if nudge == 2 { 1e9 } else { 1.0 }, 1.0))
+  expect slope_of(caller, "x0") == 0.0
 }
