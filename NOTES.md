@@ -1,7 +1,9 @@
 # Notes
 
 ## Open questions about the spec
-None.
+- What should a slope be when its setting's first pair stands alone, because `pairs_per_move` is 1 or
+  the round's other nudges all crashed? Rule 15 wants a wild score limited, but a slope should be what
+  its pairs measured, and nothing tells the two apart. That pair counts in full.
 
 ## Rules that must always hold
 1. No trial, and no current setting, is ever outside the bounds that I declared. After a revision,
@@ -21,6 +23,7 @@ None.
 13. A revision never changes a value that's within its new bounds.
 14. A run in which no nudge reaches a bound, and no pair has two crashes, gets the trials, moves and
     p-values that it got from the releases that saved as version 1.
+15. One wild score in a round of eight nudges can't swamp a slope.
 
 ## Other rules that a user would notice
 - A setting declares both a `scale`, linear or logarithmic, and the size of its `nudge`.
@@ -41,6 +44,10 @@ None.
 - The noise is the median gap of the last 9 repeats, but never more than that of the last 32 nudges
   that didn't tie. The typical gap is the upper quartile of those nudges. Where a median or a
   quartile falls between two gaps, it's the lower one.
+- In a setting's slope, a gap counts for at most three times the largest of these: the typical gap,
+  taken from no more of the latest gaps than the slope has pairs; the gap that the slope so far
+  predicts; and the median gap of the round, ties included, if it has two pairs or more. If that typical
+  gap would come from fewer than two gaps, only the round's median is used.
 - After n moves, steps have shrunk by (1 + n/20)^0.602 and nudges by (1 + n/20)^0.101. A move that
   was undone counts as four, and one that changed no value still counts as one.
 - A round in which every nudge ties moves nothing and shrinks nothing.

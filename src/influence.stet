@@ -7,7 +7,8 @@
 
 import bytes { Bytes }
 import ./setting { Setting }
-import ./slopes { Round }
+import ./slopes { Nudge, Round }
+import ./spread { Spread }
 
 const significance = 0.05
 
@@ -34,6 +35,15 @@ data Tally {
   rise: F64 = 0.0,
   slope: F64 = 0.0,
   peak_log_evidence: F64 = 0.0,
+}
+
+// A round's nudges that had two real scores, their totals, and the recent gaps, which include
+// theirs.
+pub data Measured { nudges: [Nudge], round: Round, spread: read Spread }
+
+// Ties count here. It's 0 if there are no nudges.
+fn Measured.median_gap(self) -> F64 {
+  spread.quartile(@nudges.map(nudge => nudge.difference.abs()), 2) else 0.0
 }
 
 pub type Evidence { tallies: List<Tally> }
@@ -84,7 +94,8 @@ pub spec fn Evidence.has_at_most(self, pairs: Int) -> Bool {
 }
 
 // Whether the totals are those from before, with this round's added once to each free setting's.
-pub spec fn Evidence.has_added(self, before: Evidence, round: Round, held: [Bool]) -> Bool {
+pub spec fn Evidence.has_added(self, before: Evidence, measured: Measured, held: [Bool]) -> Bool {
+  round = measured.round
   @tallies.size == before.tallies.size
     and @tallies.size <= round.rises.size
     and @tallies.size <= held.size
@@ -93,48 +104,68 @@ pub spec fn Evidence.has_added(self, before: Evidence, round: Round, held: [Bool
       if held[i] or round.pairs == 0 {
         identical(tally, earlier)
       } else {
-        tally.has_added(earlier, round, i)
+        tally.has_added(earlier, measured, i)
       }
     }
 }
 
-spec fn Tally.has_added(self, before: Tally, round: Round, index: Int) -> Bool {
+spec fn Tally.has_added(self, before: Tally, measured: Measured, index: Int) -> Bool {
+  round = measured.round
+  width = round.widths.get(index) else return false
+  usual_gap = before.usual_gap(measured, measured.median_gap(), width)
+  slope = slopes.average_of(measured.nudges, index, width, usual_gap)
   share = F64(round.pairs) / F64(@pairs)
-  0 <= index < round.rises.size
-    and @name == before.name
+  @name == before.name
     and @pairs == before.pairs + round.pairs
     and identical(@squares, before.squares + round.squares)
     and identical(@rise, before.rise + round.rises[index])
     and identical(@peak_log_evidence, max(before.peak_log_evidence, log_evidence(@rise, @squares)))
-    and identical(
-      @slope,
-      slopes.saturated(before.slope * (1.0 - share) + round.slope(index) * share),
-    )
+    and identical(@slope, slopes.saturated(before.slope * (1.0 - share) + slope * share))
 }
 
-pub fn Evidence.add(edit self, round: Round, held: [Bool]) {
-  proved require round.widths.size == @size(), held.size == @size()
-  proved require round.pairs >= 0, @has_at_most((1 << 56) - round.pairs)
-  claim @has_added(old self, round, held)
-  claim if round.pairs == 0 { identical(self, old self) }
+pub fn Evidence.add(edit self, measured: Measured, held: [Bool]) {
+  proved require measured.round.widths.size == @size(), held.size == @size()
+  proved require every nudge in measured.nudges { nudge.signs.size == @size() }
+  proved require measured.round.pairs >= 0, @has_at_most((1 << 56) - measured.round.pairs)
+  claim @has_added(old self, measured, held)
+  claim if measured.round.pairs == 0 { identical(self, old self) }
 
   // Every nudge of a round may have had a crash, and then there's nothing to average.
-  if round.pairs == 0 { return }
+  if measured.round.pairs == 0 { return }
 
+  median_gap = measured.median_gap()
   for i in 0..@tallies.size {
-    if not held[i] { @tallies[i].add(round, i) }
+    if not held[i] { @tallies[i].add(measured, median_gap, i) }
   }
 }
 
-fn Tally.add(edit self, round: Round, index: Int) {
-  proved require 0 <= index < round.widths.size, 0 <= round.pairs <= (1 << 56) - @pairs
+fn Tally.add(edit self, measured: Measured, median_gap: F64, index: Size) {
+  proved require index < measured.round.widths.size, 0 <= measured.round.pairs <= (1 << 56) - @pairs
+  proved require every nudge in measured.nudges { index < nudge.signs.size }
+
+  round = measured.round
+  width = round.widths[index]
+  slope = slopes.average(measured.nudges, index, width, @usual_gap(measured, median_gap, width))
 
   @pairs += round.pairs
   @squares += round.squares
   share = F64(round.pairs) / F64(@pairs)
-  @slope = slopes.saturated(@slope * (1.0 - share) + round.slope(index) * share)
+  @slope = slopes.saturated(@slope * (1.0 - share) + slope * share)
   @rise += round.rises[index]
   @peak_log_evidence = max(@peak_log_evidence, log_evidence(@rise, @squares))
+}
+
+// The size of gap that this setting's slope takes as usual in a new round. The run's typical gap
+// wouldn't do, since it may come from rounds in which the setting was held or had another range.
+fn Tally.usual_gap(self, measured: Measured, median_gap: F64, width: F64) -> F64 {
+  proved require 0 <= measured.round.pairs <= (1 << 56) - @pairs
+
+  pairs = measured.round.pairs
+  recent = measured.spread.typical_gap_of_last(@pairs + pairs) else return median_gap
+  predicted = slopes.saturated(@slope.abs() * width)
+
+  // A lone pair is its own median, however wild it is.
+  max(max(recent, predicted), if pairs > 1 { median_gap } else { 0.0 })
 }
 
 fn log_evidence(rise: F64, squares: F64) -> F64 {

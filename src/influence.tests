@@ -1,18 +1,18 @@
-import ./slopes { Nudge }
-
-// A round of two pairs, in which the score changes by `rise` across half of b's range.
-fn round_where_b_gives(rise: F64) -> Round {
+// Adds a round of two pairs, in which the score changes by `rise` across half of b's range.
+fn add_round(edit evidence: Evidence, edit gaps: Spread, rise: F64) {
   nudges = [
     Nudge { signs: [true, true], difference: rise },
     Nudge { signs: [true, false], difference: -rise },
   ]
 
-  Round.of(nudges, [0.5, 0.5], 4.0)
+  for nudge in nudges { gaps.add_nudge(nudge.difference) }
+  round = Round.of(nudges, [0.5, 0.5], 4.0)
+  evidence.add(Measured { nudges, round, spread: gaps }, [false, false])
 }
 
 fn evidence_from(rises: [F64]) -> Evidence {
-  var evidence = Evidence.new(["a", "b"])
-  for rise in rises { evidence.add(round_where_b_gives(rise), [false, false]) }
+  var evidence = Evidence.new(["a", "b"]), gaps = Spread.new()
+  for rise in rises { add_round(edit evidence, edit gaps, rise) }
   evidence
 }
 

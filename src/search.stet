@@ -2,7 +2,7 @@
 // rounds, in which every pair has both scores.
 
 import bytes { Bytes }
-import ./influence { Evidence }
+import ./influence { Evidence, Measured }
 import ./ledger { Ledger, Plan, Score, Scored }
 import ./point { Point }
 import ./revision { ReviseError }
@@ -275,8 +275,9 @@ pub spec fn Search.has_counted(self, pairs: [Scored], before: Search) -> Bool {
 
   identical(@spread.nudge_gaps, nudge_gaps_after(pairs, before.spread.nudge_gaps))
     and identical(@spread.repeat_gaps, repeat_gaps_after(pairs, before.spread.repeat_gaps))
-    and (any measured: Round {
-      @is_total(measured, nudges_in(pairs), before.tried_widths())
+    and (any round: Round {
+      measured = Measured { nudges: nudges_in(pairs), round, spread: @spread }
+      @is_total(round, nudges_in(pairs), before.tried_widths())
         and @evidence.has_added(before.evidence, measured, before.stall.held)
     })
     and any round: Round {
@@ -490,12 +491,12 @@ fn Search.propose(edit self, pairs: [Scored]) -> Outcome {
   // There's no typical gap while every nudge has tied or crashed, but then any unit will do.
   typical_gap = @spread.typical_gap()
   unit = typical_gap else 1.0
-  widths = @widths()
-  @evidence.add(Round.of(nudges, @tried_widths(), unit), @stall.held)
+  measured = Measured { nudges, round: Round.of(nudges, @tried_widths(), unit), spread: @spread }
+  @evidence.add(measured, @stall.held)
   @rounds += 1
 
   // Crashes steer the move, and that alone.
-  round = Round.of(nudges + crashed_nudges(pairs, @goal, unit), widths, unit)
+  round = Round.of(nudges + crashed_nudges(pairs, @goal, unit), @widths(), unit)
 
   // The nudges mustn't shrink on a plateau, where they're already too small to show anything.
   if round.squares == 0.0 { return :stayed }

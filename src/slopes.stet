@@ -66,12 +66,28 @@ pub fn Round.of(nudges: [Nudge], take widths: List<F64>, typical_gap: F64) -> Ro
   Round { pairs: nudges.size, typical_gap, widths, rises, squares }
 }
 
-// Returns the average of the pairs' slopes for one setting, in score per whole range.
-pub fn Round.slope(self, index: Int) -> F64 {
-  if @widths[index] <= 0.0 { return 0.0 }
+// Returns the average of the pairs' slopes for one setting, in score per whole range. Each gap is
+// capped as a round's are, but in units of `usual_gap`.
+pub fn average(nudges: [Nudge], index: Size, width: F64, usual_gap: F64) -> F64 {
+  proved require every nudge in nudges { index < nudge.signs.size }
+  claim identical(result, average_of(nudges, index, width, usual_gap))
+
+  if width <= 0.0 or usual_gap <= 0.0 { return 0.0 }
+
+  var rise = 0.0
+  for nudge in nudges {
+    gap = (nudge.difference / usual_gap).clamp(-largest_gap, largest_gap)
+    rise += if nudge.signs[index] { gap } else { -gap }
+  }
 
   // Dividing by a tiny width any earlier could overflow, even where the slope itself is small.
-  saturated(@rises[index] / F64(@pairs) * @typical_gap / @widths[index])
+  saturated(rise / F64(nudges.size) * usual_gap / width)
+}
+
+// The average that has exactly one term for each of these nudges.
+pub spec fn average_of(nudges: [Nudge], index: Int, width: F64, usual_gap: F64) -> F64 {
+  if width <= 0.0 or usual_gap <= 0.0 { return 0.0 }
+  saturated(total_rise(nudges, index, usual_gap) / F64(nudges.size) * usual_gap / width)
 }
 
 // Returns a step uphill for each setting, as a fraction of its range. If every pair favors one side

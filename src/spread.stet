@@ -53,6 +53,12 @@ pub fn Spread.add_repeat(edit self, difference: F64) {
 // other half would then look like outliers.
 pub fn Spread.typical_gap(self) -> F64? { quartile(@nudge_gaps, 3) }
 
+// The typical gap of just the latest nudges. It's none if there's only one, which may be wild.
+pub fn Spread.typical_gap_of_last(self, nudges: Size) -> F64? {
+  gaps = @nudge_gaps.last_items(nudges)
+  if gaps.size < 2 { none } else { quartile(gaps, 3) }
+}
+
 // The median gap between two scores of the same settings.
 pub fn Spread.noise(self) -> F64? {
   measured = try quartile(@repeat_gaps, 2)
@@ -68,7 +74,7 @@ fn remember(edit gaps: List<F64>, gap: F64, limit: Int) {
 }
 
 // Between two gaps this takes the lower, since an average would let an outlier in.
-fn quartile(gaps: [F64], quarters: Int) -> F64? {
+pub fn quartile(gaps: [F64], quarters: Int) -> F64? {
   if gaps.is_empty() { return none }
   gaps.sorted_by(gap => gap)[(gaps.size - 1) * quarters / 4]
 }

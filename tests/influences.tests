@@ -155,7 +155,10 @@ test "one wild score among eight nudges counts as at most three, even if others 
   // A setting's one and only pair agrees with itself, so nothing shows that it's wild.
   pairs = 8 * rounds - crashes
   if pairs == 1 { return }
-  expect slope_of(caller, "x0").is_near(slope, 4.1 * slope / F64(pairs))
+
+  // It takes the place of one true gap, and counts as three from when nudges were up to 6.2%
+  // longer.
+  expect slope_of(caller, "x0").is_near(slope, 4.2 * slope / F64(pairs))
 }
 
 test "one wild score among ties doesn't give a slope" {

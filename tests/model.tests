@@ -27,9 +27,9 @@ fn Run.extra_crashes(self) -> F64 {
 
 fn Run.difference(self) -> F64? { (try @first) - (try @second) }
 
-// A nudge's gap after it has been capped, the typical gap that it was capped by, and the dials that
-// were held in it.
-data Counted { run: Run, gap: F64, typical: F64, held: List<Text> }
+// A nudge's gap after it has been capped, the typical gap that it was capped by, the dials that
+// were held in it, and how many nudges had had a gap by the end of its round.
+data Counted { run: Run, gap: F64, typical: F64, held: List<Text>, gaps_seen: Int }
 
 data Model {
   goal: Goal,
@@ -123,10 +123,29 @@ fn rise(nudges: [Counted], dial: Dial) -> F64 {
   })
 }
 
+fn Counted.uncapped(self) -> F64 { @run.difference() else panic("neither trial crashed") }
+
 fn Model.slope(self, dial: Dial) -> F64 {
-  nudges = @rounds[@bounded_at[dial.name]..].flat_map(round => evidence_in(round, dial))
-  if nudges.is_empty() { return 0.0 }
-  total(nudges, nudge => nudge.gap / nudge.lead(dial)) * (dial.high - dial.low) / F64(nudges.size)
+  // The total of the pairs' slopes, in score per unit of the dial.
+  var sum = 0.0, count = 0
+  for round in @rounds[@bounded_at[dial.name]..] {
+    nudges = evidence_in(round, dial)
+    first = nudges.first() else continue
+    predicted = (sum / F64(max(count, 1)) * first.lead(dial)).abs()
+    median = quantile(nudges.map(nudge => nudge.uncapped().abs()), 0.5) else 0.0
+    count += nudges.size
+
+    recent = @untied_gaps[..first.gaps_seen].last_items(min(count, 32))
+    var usual = max(quantile(recent, 0.75) else 0.0, predicted)
+    if nudges.size > 1 { usual = max(usual, median) }
+    if recent.size < 2 { usual = median }
+    sum += total(
+      nudges,
+      nudge => nudge.uncapped().clamp(-3.0 * usual, 3.0 * usual) / nudge.lead(dial),
+    )
+  }
+
+  sum / F64(max(count, 1)) * (dial.high - dial.low)
 }
 
 // The lowest that Robbins's p-value has been at the end of any round.
@@ -159,6 +178,7 @@ fn Model.finish_round(edit self, runs: [Run]) -> Outcome {
     ),
     typical,
     held: @held,
+    gaps_seen: @untied_gaps.size,
   })
 
   @rounds.push(nudges)
