@@ -1,7 +1,8 @@
 // Checks that a run goes on when its settings run, but their nudges crash on both sides.
 
-import knobs { Values }
-import ./helpers { dials, good_runs, squares_from }
+import knobs { Setting, Tuner, Values }
+import random
+import ./helpers { Caller, dials, good_runs, squares_from, tune }
 
 fn loss(values: Values) -> F64 { squares_from(0.2, values.entries[..8]) }
 
@@ -28,4 +29,78 @@ test "dials are tuned once a machine that was down comes back" {
   })
 
   expect good >= 18
+}
+
+type Fence = around_a_dial | around_a_whole | between_two_dials
+
+// How far a setting can go without a crash, in hundredths of its range.
+type Leeway = Int where 2 <= it <= 10
+type DialCount = Int where 1 <= it <= 6
+
+fn Fence.settings(self) -> List<Setting> {
+  match self {
+    :around_a_dial => [Setting.real("a", 0.0, 100.0, 50.0)]
+    :around_a_whole => [Setting.whole("a", 0, 100, 50)]
+    :between_two_dials => [Setting.real("a", 0.0, 100.0, 50.0), Setting.real("b", 0.0, 100.0, 50.0)]
+  }
+}
+
+fn Fence.offset(self, values: Values) -> F64 {
+  match self {
+    :around_a_dial => values.real("a") - 50.0
+    :around_a_whole => F64(values.whole("a") - 50)
+    :between_two_dials => values.real("a") - values.real("b")
+  }
+}
+
+// Is 0.09 at the start, and 0 when every dial is at its best.
+fn dial_loss(values: Values) -> F64 {
+  entries = values.entries.filter(entry => entry.name.starts_with("x"))
+  squares_from(0.2, entries) / F64(entries.size)
+}
+
+test "dials are tuned from settings that run, whatever crashes around them" (
+  fence: Fence,
+  below: Leeway,
+  above: Leeway,
+  count: DialCount,
+  seed: u32,
+) {
+  set_time_limit(120s)
+  var settings = dials(count) + fence.settings(), order = random.new(seed)
+  order.shuffle(edit settings)
+  tuner = tune(settings, 1500, seed, (values, edit rng) => {
+    if not (-F64(below) <= fence.offset(values) <= F64(above)) { return none }
+    dial_loss(values) + 0.001 * rng.normal()
+  })
+
+  best = tuner.confirmed()
+  expect dial_loss(best) < 0.01 and -F64(below) <= fence.offset(best) <= F64(above)
+}
+
+type PairCount = Int where 0 <= it <= 600
+
+test "soon after a machine comes back, the nudges are as long as ever and the slope is true" (
+  before: PairCount,
+  down: PairCount,
+  seed: u32,
+) {
+  // It's too far from its bounds to reach them.
+  settings = [Setting.real("x", -1000.0, 1000.0, 0.0, nudge: 0.0005)]
+  var caller = Caller { tuner: Tuner.new(settings, :minimize), always_restarts: false }
+  var rng = random.new(seed)
+  _ = caller.run(before, 0.01, edit rng, values => values.real("x"))
+  _ = caller.run(down, 0.01, edit rng, _ => none)
+  _ = caller.run(70, 0.01, edit rng, values => values.real("x"))
+  expect caller.tuner.influences()[0].slope.is_near(2000.0, 100.0)
+
+  var pair = caller.pair([true])
+  while pair.purpose != :nudge {
+    _ = caller.score(pair.id, 0.0, 0.0)
+    pair = caller.pair([true])
+  }
+
+  // Nudges shrink with the steps, by another power.
+  nudge = caller.tuner.step_size().pow(0.101 / 0.602)
+  expect (pair.first.real("x") - pair.second.real("x")).is_near(2.0 * nudge, 1e-9)
 }
