@@ -24,6 +24,7 @@
 14. A run in which no nudge reaches a bound, and no pair has two crashes, gets the trials, moves and
     p-values that it got from the releases that saved as version 1.
 15. One wild score in a round of eight nudges can't swamp a slope.
+16. A machine that's only down for a while does no lasting harm.
 
 ## Other rules that a user would notice
 - A setting declares both a `scale`, linear or logarithmic, and the size of its `nudge`.
@@ -50,12 +51,15 @@
   gap would come from fewer than two gaps, only the round's median is used.
 - After n moves, steps have shrunk by (1 + n/20)^0.602 and nudges by (1 + n/20)^0.101. A move that
   was undone counts as four, and one that changed no value still counts as one.
-- A round in which every nudge ties moves nothing and shrinks nothing.
+- A round in which every nudge ties moves nothing, and doesn't count as a move.
 - Where a nudge would pass a bound, both trials reach only as far as that bound is, but at least a
-  quarter of the nudge. A trial still stops at the bound. If a float couldn't show the shorter nudge,
-  the full one is used.
+  quarter of the nudge. A trial still stops at the bound.
+- After a round in which every nudge had a crash, all the nudges are halved, down to 1/32, if one of them
+  had two crashes or they're halved already. After a round in which one had no crash, they're doubled,
+  up to their full length. A release of the held settings restores them at once, even if none was held.
+  Near a bound, the shorter of this nudge and the one above is used.
 - A shortened nudge doesn't shorten the step, which goes by how far apart the full nudges would be,
-  each stopped at its bound.
+  each stopped at its bound. If a float couldn't show the shorter nudge, the full one is tried.
 - A real setting isn't tuned if its nudge is too small to change its value as a float.
 - A whole setting goes to the nearest multiple that's within its bounds. That's nearest by difference,
   even on a log scale.

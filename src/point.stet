@@ -54,12 +54,14 @@ pub fn Point.values(self, settings: [Setting]) -> Values {
 }
 
 // Nudges each setting up where its sign equals `up`, and down elsewhere. `reach` is the fraction of
-// each declared nudge to use. A held setting keeps its value.
+// each declared nudge that's now a full one, and `share` is the most of that to use. A held setting
+// keeps its value.
 pub fn Point.nudged(
   self,
   settings: [Setting],
   held: [Bool],
   reach: F64,
+  share: F64,
   signs: [Bool],
   up: Bool,
 ) -> Values {
@@ -67,7 +69,7 @@ pub fn Point.nudged(
   claim result.fit(settings)
 
   entries = List.filled_by(settings.size, i => {
-    around = tried(settings[i], @positions[i], held[i], reach)
+    around = tried(settings[i], @positions[i], held[i], reach, share)
     Entry {
       name: settings[i].name,
       value: if signs[i] == up { around.upper } else { around.lower },
@@ -78,15 +80,22 @@ pub fn Point.nudged(
 }
 
 // Returns the width of each bracket that `nudged` tries, which a slope is measured across.
-pub fn Point.tried_widths(self, settings: [Setting], held: [Bool], reach: F64) -> List<F64> {
+pub fn Point.tried_widths(
+  self,
+  settings: [Setting],
+  held: [Bool],
+  reach: F64,
+  share: F64,
+) -> List<F64> {
   proved require @fits(settings), held.size == settings.size
   claim result.size == settings.size
 
-  List.filled_by(settings.size, i => tried(settings[i], @positions[i], held[i], reach).width)
+  List.filled_by(settings.size, i => tried(settings[i], @positions[i], held[i], reach, share).width)
 }
 
 // Returns the width of each setting's bracket before it's shortened. Steps go by this, since a
-// setting whose steps were shortened as well would be slow to leave a bound.
+// setting whose steps were shortened as well would be slow to leave a bound, or to get anywhere
+// between crashes.
 pub fn Point.widths(self, settings: [Setting], held: [Bool], reach: F64) -> List<F64> {
   proved require @fits(settings), held.size == settings.size
   claim result.size == settings.size
@@ -105,7 +114,7 @@ pub fn Point.moved(self, settings: [Setting], steps: [F64]) -> Point {
 
 // Two trials show the slope midway between them. So where a bound would cut one nudge short, both
 // are shortened alike, or the setting would be steered by the slope at some other value.
-fn tried(setting: Setting, position: F64, is_held: Bool, reach: F64) -> Bracket {
+fn tried(setting: Setting, position: F64, is_held: Bool, reach: F64, share: F64) -> Bracket {
   claim setting.allows(result.lower) and setting.allows(result.upper)
   claim if setting.is_free_whole() and not is_held { result.lower != result.upper }
   claim if bracket(setting, position, is_held, reach).width > 0.0 {
@@ -113,7 +122,7 @@ fn tried(setting: Setting, position: F64, is_held: Bool, reach: F64) -> Bracket 
   }
 
   room = setting.room(position)
-  shortened = max(room / setting.nudge, least_share * reach)
+  shortened = min(max(room / setting.nudge, least_share * reach), share * reach)
   if shortened < reach {
     around = bracket(setting, position, is_held, shortened)
 

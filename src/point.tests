@@ -4,8 +4,8 @@ import ./setting { Scale }
 fn trials(setting: Setting, step: F64 = 0.0) -> Text {
   settings = [setting]
   point = Point.start(settings).moved(settings, [step])
-  lower = point.nudged(settings, [false], 1.0, [true], false)
-  upper = point.nudged(settings, [false], 1.0, [true], true)
+  lower = point.nudged(settings, [false], 1.0, 1.0, [true], false)
+  upper = point.nudged(settings, [false], 1.0, 1.0, [true], true)
   "{lower} {upper}"
 }
 
@@ -16,16 +16,16 @@ test "the two trials nudge each setting in opposite directions" {
   ]
   point = Point.start(settings)
   expect "{point.values(settings)}" == "a=4 b=16"
-  expect "{point.nudged(settings, [false, false], 1.0, [true, false], true)}" == "a=6 b=4"
-  expect "{point.nudged(settings, [false, false], 1.0, [true, false], false)}" == "a=2 b=64"
-  expect "{point.nudged(settings, [false, false], 0.5, [true, true], true)}" == "a=5 b=32"
+  expect "{point.nudged(settings, [false, false], 1.0, 1.0, [true, false], true)}" == "a=6 b=4"
+  expect "{point.nudged(settings, [false, false], 1.0, 1.0, [true, false], false)}" == "a=2 b=64"
+  expect "{point.nudged(settings, [false, false], 0.5, 1.0, [true, true], true)}" == "a=5 b=32"
 }
 
 test "a held setting keeps its value, even if it's whole and lies between two" {
   settings = [Setting.whole("a", 0, 10, 5), Setting.real("b", 0.0, 8.0, 4.0, nudge: 0.25)]
   point = Point.start(settings).moved(settings, [0.03, 0.0])
-  expect "{point.nudged(settings, [true, false], 1.0, [true, true], true)}" == "a=5 b=6"
-  expect "{point.nudged(settings, [true, false], 1.0, [true, true], false)}" == "a=5 b=2"
+  expect "{point.nudged(settings, [true, false], 1.0, 1.0, [true, true], true)}" == "a=5 b=6"
+  expect "{point.nudged(settings, [true, false], 1.0, 1.0, [true, true], false)}" == "a=5 b=2"
   expect point.widths(settings, [true, false], 1.0) == [0.0, 0.5]
 }
 
@@ -40,7 +40,7 @@ test "near a bound both nudges are shortened, to no less than a quarter, and ste
 
   settings = [Setting.real("a", 0.0, 8.0, start, nudge: 0.25)]
   expect trials(settings[0]) == values
-  expect Point.start(settings).tried_widths(settings, [false], 1.0) == [tried_width]
+  expect Point.start(settings).tried_widths(settings, [false], 1.0, 1.0) == [tried_width]
   expect Point.start(settings).widths(settings, [false], 1.0) == [width]
 }
 
@@ -85,8 +85,8 @@ test "a whole setting's trials are on either side of its value" {
       for start in low..=high {
         settings = [Setting.whole("a", low, high, start, scale, nudge)]
         point = Point.start(settings).moved(settings, [step])
-        lower = point.nudged(settings, [false], 1.0, [true], false).whole("a")
-        upper = point.nudged(settings, [false], 1.0, [true], true).whole("a")
+        lower = point.nudged(settings, [false], 1.0, 1.0, [true], false).whole("a")
+        upper = point.nudged(settings, [false], 1.0, 1.0, [true], true).whole("a")
         expect lower <= point.values(settings).whole("a") <= upper
         expect lower < upper and point.widths(settings, [false], 1.0)[0] > 0.0
       }
@@ -101,11 +101,11 @@ test "on a log scale, the trials multiply and divide by one factor" (middle: Exp
   factor = 1.01 + F64(span)
   settings = [Setting.real("a", start / factor.powi(4), start * factor.powi(4), start, :log, 0.125)]
   point = Point.start(settings)
-  expect (point.nudged(settings, [false], 1.0, [true], true).real("a") / start).is_near(
+  expect (point.nudged(settings, [false], 1.0, 1.0, [true], true).real("a") / start).is_near(
     factor,
     1e-9,
   )
-  expect (start / point.nudged(settings, [false], 1.0, [true], false).real("a")).is_near(
+  expect (start / point.nudged(settings, [false], 1.0, 1.0, [true], false).real("a")).is_near(
     factor,
     1e-9,
   )

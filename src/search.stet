@@ -52,8 +52,8 @@ const nudge_decay = 0.101
 // A move that was undone may have overshot, so it ages the search as much as this many more would.
 const undo_aging = 3
 
-// Every held setting is released this often. Holding for longer would get past more lopsided
-// settings at once, but would keep each of them longer from its own best value.
+// Every held setting is released this often, and nudges are restored. Holding for longer would get
+// past more lopsided settings at once, but would keep each of them longer from its own best value.
 const rounds_per_release = 20
 
 pub type Search {
@@ -206,7 +206,9 @@ fn Search.reach(self) -> F64 { @decay(nudge_decay) }
 
 fn Search.widths(self) -> List<F64> { @point.widths(@settings, @stall.held, @reach()) }
 
-fn Search.tried_widths(self) -> List<F64> { @point.tried_widths(@settings, @stall.held, @reach()) }
+fn Search.tried_widths(self) -> List<F64> {
+  @point.tried_widths(@settings, @stall.held, @reach(), @stall.share())
+}
 
 fn Search.decay(self, power: F64) -> F64 { (1.0 + F64(@age) / settling_age).pow(-power) }
 
@@ -262,8 +264,8 @@ pub fn Search.trials(self, plan: Plan) -> (Values, Values) {
     :repeat => (@current(), @current())
     :confirm => (@current(), @confirmed())
     :nudge(signs) => (
-      @point.nudged(@settings, @stall.held, @reach(), signs, up: true),
-      @point.nudged(@settings, @stall.held, @reach(), signs, up: false),
+      @point.nudged(@settings, @stall.held, @reach(), @stall.share(), signs, up: true),
+      @point.nudged(@settings, @stall.held, @reach(), @stall.share(), signs, up: false),
     )
   }
 }
@@ -383,6 +385,12 @@ pub fn Search.learn(edit self, pairs: [Scored]) -> Outcome {
     identical(@spread, old @spread) and identical(@evidence, old @evidence)
   }
 
+  // Crashes never shorten the nudges for good, and only a crash on both sides begins to.
+  claim if @rounds % 20 == 0 { @stall.halvings == 0 }
+  claim if old @stall.halvings == 0 and @stall.halvings > 0 {
+    any pair in pairs { pair.first is :crash and pair.second is :crash }
+  }
+
   outcome = if @move is none {
     @propose(pairs)
   } else {
@@ -497,6 +505,11 @@ fn Search.propose(edit self, pairs: [Scored]) -> Outcome {
 
   // Crashes steer the move, and that alone.
   round = Round.of(nudges + crashed_nudges(pairs, @goal, unit), @widths(), unit)
+  if nudges.is_empty() {
+    @stall.shorten_nudges(pairs.any(is_double_crash))
+  } else {
+    @stall.lengthen_nudges()
+  }
 
   // The nudges mustn't shrink on a plateau, where they're already too small to show anything.
   if round.squares == 0.0 { return :stayed }
@@ -517,6 +530,10 @@ fn Search.propose(edit self, pairs: [Scored]) -> Outcome {
   @move = move
   @stall.add_move(round.rises)
   :moved
+}
+
+fn is_double_crash(pair: Scored) -> Bool {
+  pair.plan is :nudge(_) and pair.first is :crash and pair.second is :crash
 }
 
 // Returns the nudges that had a crash, scored so that a crash loses by `gap`, and ties with

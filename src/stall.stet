@@ -1,10 +1,15 @@
-// Chooses settings to hold still when moves keep being undone. A move is undone as a whole, so one
-// setting whose nudges point the wrong way would otherwise stall all the others.
+// Keeps one setting from stalling all the others. A move is undone as a whole, and a trial crashes
+// as a whole, so this chooses settings to hold still, and shortens the nudges while they all crash.
 
 import bytes { Bytes }
 
 // Fewer undone moves in a row than this may be bad luck.
 const patience = 3
+
+// Any shorter, and the first round after an outage would add little but noise to the slopes.
+const most_halvings = 5
+
+pub type Halvings = Int where 0 <= it <= most_halvings
 
 pub type Stall {
   // Whether each setting is held.
@@ -13,6 +18,8 @@ pub type Stall {
   pub readonly undone: Int = 0,
   // For each setting, the total of the rises behind those moves and any that's to be confirmed.
   pulls: List<F64>,
+  // How many times the nudges have been halved to get away from crashes.
+  pub readonly halvings: Halvings = 0,
 } where pulls.size == held.size
 
 pub Stall is Bytes
@@ -24,6 +31,18 @@ pub fn Stall.new(settings: Size) -> Stall {
 pub fn Stall.is_in_range(self) -> Bool { @pulls.all(pull => pull.is_finite()) }
 
 pub fn Stall.holds_any(self) -> Bool { @held.has(true) }
+
+// The fraction of each nudge that the crashes leave.
+pub fn Stall.share(self) -> F64 { 1.0.ldexp(-@halvings) }
+
+// Follows a round in which some nudge ran on both sides.
+pub fn Stall.lengthen_nudges(edit self) { @halvings = max(@halvings - 1, 0) }
+
+// Follows a round in which none did. A crash on one side shows the way by itself, but once there
+// have been crashes on both, that way is known to be short.
+pub fn Stall.shorten_nudges(edit self, has_double_crash: Bool) {
+  if has_double_crash or @halvings > 0 { @halvings = min(@halvings + 1, most_halvings) }
+}
 
 pub fn Stall.add_move(edit self, rises: [F64]) {
   proved require rises.size == @held.size

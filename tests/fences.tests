@@ -1,6 +1,6 @@
 // Checks that a run goes on when its settings run, but their nudges crash on both sides.
 
-import knobs { Setting, Tuner, Values }
+import knobs { Options, Setting, Tuner, Values }
 import random
 import ./helpers { Caller, dials, good_runs, squares_from, tune }
 
@@ -103,4 +103,47 @@ test "soon after a machine comes back, the nudges are as long as ever and the sl
   // Nudges shrink with the steps, by another power.
   nudge = caller.tuner.step_size().pow(0.101 / 0.602)
   expect (pair.first.real("x") - pair.second.real("x")).is_near(2.0 * nudge, 1e-9)
+}
+
+// Plays a round of one nudge with these scores, and returns how far apart its trials were, in full
+// nudges. Any move is undone.
+fn share_tried(edit caller: Caller, first: F64?, second: F64?) -> F64 {
+  full = 0.3 * caller.tuner.step_size().pow(0.101 / 0.602)
+  var pair = caller.pair([true])
+  while pair.purpose == :repeat {
+    _ = caller.score(pair.id, 0.0, 0.0)
+    pair = caller.pair([true])
+  }
+
+  if caller.score(pair.id, first, second) == :moved {
+    expect caller.score(caller.pair([true]).id, none, 0.0) == :undone
+  }
+
+  (pair.first.real("x0") - pair.second.real("x0")) / full
+}
+
+test "nudges are halved from a crash on both sides until one runs, and then doubled back" {
+  tuner = Tuner.new(dials(1), :minimize, Options { pairs_per_move: 1 })
+  var caller = Caller { tuner, always_restarts: each(false, true) }
+  rounds: List<(F64?, F64?, F64)> = [
+    (none, 1.0, 1.0),
+    (none, none, 1.0),
+    (1.0, none, 2.0),
+    (1.0, 1.0, 4.0),
+    (1.0, 1.0, 2.0),
+    (none, none, 1.0),
+  ]
+
+  for (first, second, divisor) in rounds {
+    expect share_tried(edit caller, first, second).is_near(1.0 / divisor, 1e-9)
+  }
+
+  for round in 7..=20 {
+    expect share_tried(edit caller, none, none).is_near(0.5.powi(min(round - 6, 5)), 1e-9)
+  }
+
+  // The 20th round restores them, and so does a revision.
+  expect share_tried(edit caller, none, none).is_near(1.0, 1e-9)
+  caller.revise(dials(1), Options { pairs_per_move: 1, tolerance: 1.0 })
+  expect share_tried(edit caller, none, none).is_near(1.0, 1e-9)
 }

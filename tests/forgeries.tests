@@ -23,7 +23,7 @@ data Point { positions: List<F64> }
 data Spread { nudge_gaps: List<F64>, repeat_gaps: List<F64> }
 data Tally { name: Text, pairs: Int, squares: F64, rise: F64, slope: F64, peak_log_evidence: F64 }
 data Evidence { tallies: List<Tally> }
-data Stall { held: List<Bool>, undone: Int, pulls: List<F64> }
+data Stall { held: List<Bool>, undone: Int, pulls: List<F64>, halvings: Int }
 data Ledger { slots: Map<Int, Slot>, next_id: Int }
 data Slot { plan: Plan, first: Score?, second: Score? }
 type Plan = repeat | nudge(List<Bool>) | confirm
@@ -73,7 +73,7 @@ test "a forged run that breaks a rule, or has a number out of range, is refused"
 
   edit search = run.search
   bad = each(F64.nan(), F64.infinity(), -F64.infinity())
-  match each(0..35) {
+  match each(0..36) {
     0 => search.settings[0].start = :real(each(bad, 2.0))
     1 => search.settings[1].start = :real(8.5)
     2 => search.settings[0].range = each(Range.real(0.01, bad), :real(0.0, 1.0), :real(1.0, 0.01))
@@ -119,6 +119,7 @@ test "a forged run that breaks a rule, or has a number out of range, is refused"
       search.settings[1].multiple_of = 4
       search.point.positions[1] = -6.0 / 31.0
     }
+    34 => search.stall.halvings = each(-1, 6, Int.min_value())
     else => {
       run = run_in(real_save(13))
       expect run.search.move is not none

@@ -44,6 +44,8 @@ data Model {
   untied_gaps: List<F64> = [],
   moves: Int = 0,
   held: List<Text> = [],
+  // What crashes have divided the nudges by.
+  divisor: F64 = 1.0,
   // The rounds whose moves have been undone in a row.
   row: List<List<Counted>> = [],
 }
@@ -83,7 +85,8 @@ fn Model.nudged(self, goes_up: [Bool]) -> List<F64> {
   List.filled_by(@dials.size, i => {
     (dial, value) = (@dials[i], @confirmed[i])
     full = @full_nudge(dial)
-    nudge = min(value - dial.low, dial.high - value).clamp(full / 4.0, full)
+    var nudge = min(value - dial.low, dial.high - value).clamp(full / 4.0, full)
+    nudge = min(nudge, full / @divisor)
     (value + if goes_up[i] { nudge } else { -nudge }).clamp(dial.low, dial.high)
   })
 }
@@ -182,6 +185,12 @@ fn Model.finish_round(edit self, runs: [Run]) -> Outcome {
   })
 
   @rounds.push(nudges)
+  if nudges.any(nudge => nudge.run.difference() is not none) {
+    @divisor = max(@divisor / 2.0, 1.0)
+  } else if @divisor > 1.0 or nudges.any(nudge => nudge.run.extra_crashes() == 0.0) {
+    @divisor = min(@divisor * 2.0, 32.0)
+  }
+
   if nudges.all(nudge => nudge.gap == 0.0) { return :stayed }
 
   noise = if @untied_gaps.is_empty() { 0.0 } else { @noise() else 0.0 }
@@ -232,6 +241,7 @@ fn Model.finish(edit self, runs: [Run]) -> Outcome {
   outcome = if @move is none { @finish_round(runs) } else { @finish_confirmation(runs[0]) }
   if @rounds.size % 20 == 0 or @held.size == @dials.size {
     @held = []
+    @divisor = 1.0
     @row = []
   }
 
@@ -251,7 +261,7 @@ fn Model.revise(edit self, dials: [Dial], options: Options) {
     }
   }
 
-  self = Model { ..self, dials, options, confirmed: values, held: [], row: [] }
+  self = Model { ..self, dials, options, confirmed: values, held: [], divisor: 1.0, row: [] }
 }
 
 fn are_near(found: [F64], wanted: [F64], tolerance: F64 = 1e-9) -> Bool {
