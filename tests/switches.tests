@@ -2,7 +2,7 @@
 // others.
 
 import knobs { Setting, Values }
-import ./helpers { dials, good_runs, squares_from }
+import ./helpers { dials, good_runs, squares_from, tune }
 
 fn loss(values: Values) -> F64 { squares_from(0.2, values.entries[..8]) }
 
@@ -41,4 +41,41 @@ test "dials stay tuned beside a switch whose other value crashes" {
   })
 
   expect good >= 18
+}
+
+type Kind = switch | count | pages | dial
+
+// A setting that's best at one bound. Away from there it adds to the score, or with no worth,
+// crashes.
+data Settled { kind: Kind, is_high: Bool, worth: Worth? }
+
+type Worth = Int where 1 <= it <= 1000
+type Several = List<Settled> where 1 <= it.size <= 4
+
+fn Settled.setting(self, name: Str) -> Setting {
+  match @kind {
+    :switch => Setting.whole(name, 0, 1, if @is_high { 1 } else { 0 })
+    :count => Setting.whole(name, 1, 64, if @is_high { 64 } else { 1 }, :log)
+    :pages => Setting.whole(name, 1, 99, if @is_high { 96 } else { 16 }, multiple_of: 16)
+    :dial => Setting.real(name, 0.0, 1.0, if @is_high { 1.0 } else { 0.0 })
+  }
+}
+
+test "dials are tuned beside any few settings that are right at their bounds" (
+  several: Several,
+  seed: u32,
+) {
+  set_time_limit(120s)
+  settled = List.filled_by(several.size, i => several[i].setting("settled{i}"))
+  tuner = tune(dials(8) + settled, 2000, seed, (values, edit rng) => {
+    var cost = loss(values) + 0.01 * rng.normal()
+    for i, setting in settled {
+      if values.entries[8 + i].value != setting.start { cost += F64(try several[i].worth) }
+    }
+
+    cost
+  })
+
+  best = tuner.confirmed()
+  expect loss(best) < 0.02 and settled.all(setting => best.get(setting.name) == setting.start)
 }
