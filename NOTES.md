@@ -73,6 +73,9 @@
   that pulled hardest in that row. Its pull is the total, over the nudges behind those moves, of its
   upper trial's score minus its lower's, in typical gaps and at most 3 either way for each nudge. The
   pull's direction is ignored, a tie goes to the first declared, and a pull of 0 is never held.
+- A setting presses on a bound when its value is the last before that bound, and a round's step is
+  toward it. It's held as that round ends, unless a setting that isn't pressing pulled harder in that
+  round. This doesn't depend on the move's verdict, and several can be held at once.
 - A move that's kept, or that changes no value, ends the row but releases nothing. A round in which
   every nudge ties has no move, and leaves the row as it is.
 - All the held settings are released, and the row starts afresh, after every 20th round of the run

@@ -454,7 +454,7 @@ pub fn Tuner.confirmed(self) -> Values {
   @search.confirmed()
 }
 
-// The names of the settings that are being held still to get out of a stall, in the order declared.
+// The names of the settings that are held still so the others can be tuned, in the order declared.
 pub fn Tuner.held(self) -> List<Text> {
   claim never panics
   claim every name: Text {

@@ -8,9 +8,9 @@ test "the demo reaches the best latency, and names the four settings that matter
     "600 pairs: 55 moves kept, 9 undone",
     "latency: 23.0 ms -> 10.0 ms",
     "the settings that seem to matter:",
-    "  compress = 1",
-    "  threads = 12",
-    "  cache_mb = 1881",
     "  fill_factor = 0.85",
+    "  compress = 1",
+    "  threads = 11",
+    "  cache_mb = 1821",
   ]
 }

@@ -112,6 +112,17 @@ pub fn Point.moved(self, settings: [Setting], steps: [F64]) -> Point {
   Point { positions }
 }
 
+// Says whether each setting's step is toward a bound that it's already at.
+pub fn Point.pressing(self, settings: [Setting], steps: [F64]) -> List<Bool> {
+  proved require @fits(settings), steps.size == settings.size
+  claim result.size == settings.size
+
+  List.filled_by(
+    settings.size,
+    i => steps[i] != 0.0 and settings[i].is_at_end(@positions[i], steps[i] > 0.0),
+  )
+}
+
 // Two trials show the slope midway between them. So where a bound would cut one nudge short, both
 // are shortened alike, or the setting would be steered by the slope at some other value.
 fn tried(setting: Setting, position: F64, is_held: Bool, reach: F64, share: F64) -> Bracket {

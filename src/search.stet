@@ -517,8 +517,10 @@ fn Search.propose(edit self, pairs: [Scored]) -> Outcome {
   // Noise is weighed against the typical gap, and would mean nothing beside a made-up unit.
   noise = if typical_gap is none { 0.0 } else { @spread.noise() else 0.0 }
   size = if @goal == :maximize { @step_size() } else { -@step_size() }
-  move = @point.moved(@settings, round.steps(size, noise))
+  steps = round.steps(size, noise)
+  move = @point.moved(@settings, steps)
   @age += 1
+  @stall.hold_pressing(round.rises, @point.pressing(@settings, steps))
 
   // If only the positions of whole settings changed, no trial could tell the difference.
   if move.values(@settings) == @confirmed() {

@@ -292,6 +292,14 @@ internal fn Setting.room(self, position: F64) -> F64 {
   min(position - @position_of(lowest), @position_of(highest) - position)
 }
 
+// Whether a position has the highest value that's allowed, or else the lowest.
+internal fn Setting.is_at_end(self, position: F64, is_high: Bool) -> Bool {
+  claim never panics
+
+  (lowest, highest) = @extremes()
+  @value_at(position) == if is_high { highest } else { lowest }
+}
+
 // The lowest and the highest value that's allowed. They're the bounds, unless those aren't
 // multiples.
 fn Setting.extremes(self) -> (Value, Value) {

@@ -44,6 +44,21 @@ pub fn Stall.shorten_nudges(edit self, has_double_crash: Bool) {
   if has_double_crash or @halvings > 0 { @halvings = min(@halvings + 1, most_halvings) }
 }
 
+// Holds each setting that's pressing on a bound, unless one that isn't has pulled harder. It has
+// nowhere to go, and its gaps would only drown out the others' and send them on a random walk.
+pub fn Stall.hold_pressing(edit self, rises: [F64], pressing: [Bool]) {
+  proved require rises.size == @held.size, pressing.size == @held.size
+
+  var hardest = 0.0
+  for i, rise in rises {
+    if not pressing[i] { hardest = max(hardest, rise.abs()) }
+  }
+
+  for i, rise in rises {
+    if pressing[i] and rise.abs() >= hardest { @held[i] = true }
+  }
+}
+
 pub fn Stall.add_move(edit self, rises: [F64]) {
   proved require rises.size == @held.size
 

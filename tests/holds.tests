@@ -142,3 +142,35 @@ test "a held setting is released when the only other's nudge shrinks too far to 
 
   expect tuner.held() == []
 }
+
+test "a setting that presses on its bound is held, unless one that doesn't has pulled harder" {
+  (high, low) = (Setting.whole("high", 0, 1, 1), Setting.real("low", 0.0, 1.0, 0.0))
+  cases: List<([F64; 3], List<Text>)> = [
+    ([4.0, 0.0, 1.0], ["high"]),
+    ([0.0, -4.0, 1.0], ["low"]),
+    ([4.0, -2.0, 1.0], ["high", "low"]),
+    ([4.0, -1.0, 2.0], ["high"]),
+    ([2.0, 0.0, -2.0], ["high"]),
+    ([1.0, -2.0, 4.0], []),
+    ([-4.0, -2.0, 1.0], []),
+  ]
+
+  (leads, held) = each(cases)
+  var tuner = tuner_of([high, low] + dials(1))
+  play_moves(edit tuner, leads, each(Outcome.kept, :undone))
+  expect tuner.held() == held
+}
+
+test "a setting that presses on its bound is tried again after the 20th round" {
+  var tuner = tuner_of([Setting.whole("on", 0, 1, 1)] + dials(2))
+  for round in 1..=41 {
+    leads = [if tuner.held() == [] { 4.0 } else { 0.0 }, 0.0, 0.0]
+    (_, pair) = play_round(edit tuner, leads)
+    expect (pair.first.whole("on") != pair.second.whole("on")) == (round % 20 == 1)
+  }
+}
+
+test "settings that all press on their bounds aren't held" {
+  var tuner = tuner_of(dials(3, start: 1.0))
+  expect play_round(edit tuner, [4.0, 2.0, 1.0]).0 == :stayed and tuner.held() == []
+}

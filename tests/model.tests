@@ -201,6 +201,7 @@ fn Model.finish_round(edit self, runs: [Run]) -> Outcome {
   })
 
   @moves += 1
+  @hold_at_bounds(nudges, direction)
   if are_near(moved, @confirmed, 1e-14) {
     @row = []
     return :stayed
@@ -208,6 +209,23 @@ fn Model.finish_round(edit self, runs: [Run]) -> Outcome {
 
   @move = moved
   :moved
+}
+
+fn Model.hold_at_bounds(edit self, nudges: [Counted], direction: F64) {
+  var pressing = List<(Text, F64)>(), others: List<F64> = [0.0]
+  for i, dial in @dials {
+    if @held.has(dial.name) { continue }
+    pull = direction * rise(nudges, dial)
+    if pull != 0.0 and @confirmed[i] == if pull > 0.0 { dial.high } else { dial.low } {
+      pressing.push((dial.name, pull.abs()))
+    } else {
+      others.push(pull.abs())
+    }
+  }
+
+  for (name, pull) in pressing {
+    if others.all(other => other <= pull) { @held.push(name) }
+  }
 }
 
 fn Model.finish_confirmation(edit self, run: Run) -> Outcome {

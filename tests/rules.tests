@@ -119,6 +119,16 @@ fn expect_in_bounds(values: Values, settings: [Setting]) {
   }
 }
 
+fn is_at_a_bound(values: Values, setting: Setting) -> Bool {
+  match setting.range {
+    :real(low, high) => [low, high].has(values.real(setting.name))
+    :whole(low, high) => {
+      value = i128(values.whole(setting.name))
+      value - setting.multiple_of < low or value + setting.multiple_of > high
+    }
+  }
+}
+
 // None is a crash.
 const odd_scores: List<F64?> = [
   none,
@@ -208,7 +218,14 @@ test "the rules hold through crashes, and late, repeated, lost and absurd scores
     if outcome == :recorded { expect view(tuner) == before } else { expect owed.size == 0 }
     if outcome == :moved { before_move = before.current }
     if outcome == :undone { expect tuner.current() == before_move }
-    if outcome != :undone { expect tuner.held().all(name => before.held.has(name)) }
+    for setting in settings {
+      if outcome != :undone
+          and tuner.held().has(setting.name)
+          and not before.held.has(setting.name) {
+        expect outcome is :stayed | :moved and is_at_a_bound(before.current, setting)
+      }
+    }
+
     for name in before.held { expect tuner.current().get(name) == before.current.get(name) }
     if outcome != :kept { expect tuner.confirmed() == before.confirmed }
 
