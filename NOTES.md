@@ -25,6 +25,8 @@
     p-values that it got from the releases that saved as version 1.
 15. One wild score in a round of eight nudges can't swamp a slope.
 16. A machine that's only down for a while does no lasting harm.
+17. After a rollback, the earlier release either reads my save rightly or refuses it as
+    `:unknown_version`.
 
 ## Other rules that a user would notice
 - A setting declares both a `scale`, linear or logarithmic, and the size of its `nudge`.
@@ -87,10 +89,12 @@
   name.
 - A pair that has both scores can't be abandoned, and an abandoned pair's late score is refused.
 - A setting that has seemed to matter goes on doing so, even once its slope is gone.
-- A save's version is read before its checksum, so a changed digit there is refused as an unknown
-  version. The whitespace that's ignored around a save is Unicode's.
-- Every save now holds `multiple_of`, and is still version 1. One without it is read as having 1. A
-  release from before `multiple_of` refuses today's saves, as `:impossible_run`.
+- A save's version is read before its checksum, so a digit there that's changed to an unknown version is
+  refused as such. The whitespace that's ignored around a save is Unicode's.
+- Every save is written as version 2, even if the run was resumed from version 1. One without
+  `multiple_of` is read as having 1.
+- A version 1 save goes on by today's rules at once. Its pairs that are out may get new trials, and the
+  scores that its round already has count as scores of those. Its slopes so far aren't worked out again.
 - A save is ASCII, whatever the settings are named. It isn't secret or signed, so one that's forged
   is accepted if its run keeps the rules above and its numbers are in range.
 - A save that has used over half of the 2^56 ids is refused. No real run gets that far, and a forged

@@ -10,8 +10,9 @@ import unicode
 
 const prefix = "knobs-save:"
 
-// A release that raises this still has to read every earlier version.
-const version = 1
+// Raise this whenever an earlier release would refuse a save or go on from it differently, so that
+// it says that it doesn't know the version. Every version from 1 up still has to be read.
+const version = 2
 
 pub type ResumeError =
   | not_a_save
@@ -45,7 +46,7 @@ pub fn unwrap(text: Str) -> List<u8> fails ResumeError {
   // The version is read first, since another may have a different layout or checksum.
   (digits, _) = (line.strip_prefix(prefix) else fail :not_a_save).cut(':')
   found = digits.to_int() else fail :damaged
-  if found != version { fail :unknown_version(found) }
+  if not (1 <= found <= version) { fail :unknown_version(found) }
 
   (body, sum) = line.cut_last(':')
   if sum != checksum(body) { fail :damaged }

@@ -1,7 +1,8 @@
-// The checksum is from Python's zlib.crc32.
-const hello = "knobs-save:1:aGVsbG8=:a1d786a6"
+// The checksums are from Python's zlib.crc32.
+const hello = "knobs-save:2:aGVsbG8=:4ae03da5"
 
 expect wrap("hello") == hello
+expect unwrap("knobs-save:1:aGVsbG8=:a1d786a6") == "hello"
 
 test "any bytes come back, whatever whitespace is around their line" (contents: List<u8>) {
   space = each("", "\n", " \t\r\n", "\u{b}\u{a0}\u{2028}")
@@ -20,7 +21,8 @@ test "a refusal says what's wrong with the text" {
 }
 
 test "an unknown version is refused as such, whatever follows it" {
-  expect unwrap(each(hello.replace(":1:", ":12:"), "knobs-save:12:new")) fails :unknown_version(12)
-  expect "{ResumeError.unknown_version(2)}"
-    == "the save has version 2, which this release doesn't know"
+  expect unwrap(each(hello.replace(":2:", ":12:"), "knobs-save:12:new")) fails :unknown_version(12)
+  expect unwrap(hello.replace(":2:", ":0:")) fails :unknown_version(0)
+  expect "{ResumeError.unknown_version(3)}"
+    == "the save has version 3, which this release doesn't know"
 }

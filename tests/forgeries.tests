@@ -12,7 +12,7 @@ fn contents_of(save: Str) -> List<u8> {
 }
 
 fn forged(contents: [u8]) -> Text {
-  body = "knobs-save:1:{codec.base64(contents)}"
+  body = "knobs-save:2:{codec.base64(contents)}"
   "{body}:{Int(crc.crc32(0, body)).hex(8)}"
 }
 

@@ -34,6 +34,7 @@ fn names_in_version(version: Int) -> List<Text> {
 
   names = match version {
     1 => first
+    2 => first + " multiple_of halvings"
     else => panic("version {version} has no list")
   }
 

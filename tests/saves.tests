@@ -49,8 +49,9 @@ test "a save with any one character changed is refused" {
 
 test "a save names its version, and an unknown one is refused as such" {
   save = in_first_round(false).tuner.save()
-  expect save.starts_with("knobs-save:1:")
-  expect Tuner.resume(save.replace(":1:", ":2:")) fails :unknown_version(2)
+  expect save.starts_with("knobs-save:2:")
+  expect Tuner.resume(save.replace(":2:", ":3:")) fails :unknown_version(3)
+  expect Tuner.resume(save.replace(":2:", ":1:")) fails :damaged
 }
 
 fn awkward_settings() -> List<Setting> {

@@ -63,3 +63,24 @@ test "a version 1 save, with a setting that's kept to multiples" {
   expect tuner.next_pair([true]) is some(pair)
     and "{pair.first}, {pair.second}" == "block=49152, block=12288"
 }
+
+// The last release of version 1 wrote this one. Its pair 10 went out with y at 0.1993 and 0.
+const near_a_bound: Text = [
+  "knobs-save:1:gpqo8PKKDhNfGIRJ3WU/dBl+7YCNgzviPfejBt8wHUD0YeaeZrEO9kF44jMzMzMzM8M/wYJm4pqZmZm",
+  "Zmbk/wMVEAcKCZuIAAAAAAAAAAOIAAAAAAADwP0F54jMzMzMzM8M/wYJm4pqZmZmZmak/wMVEAcKCZuIAAAAAAAAAAOI",
+  "AAAAAAADwP0JvbuIzMzMzMzPDP8EvcgHAxUQBwi9yAAHggn3A4evxAgAAAAAAAPA/AAAAAAAA8D/xBQAAAAAAAAAAAAA",
+  "AAAAAAAAAAAAAAAAAAAAAAAAAAAAAAAAAAAAAAAABgaPW8QMAAAAAAAAAAAAAAAAAAAAAAAAAAAAAAADAaq8Cgzpeq3o",
+  "D1uIAAAAAAAAAQALiAAAAAAAA8D+BFJ6jBvEG3zDLZfy+AdRm8uIAAAAAAAAAQEF44gAAAAAAAAAAAuIAAAAAAAAAAOI",
+  "AAAAAAAAAAOIAAAAAAAAAQEF54gAAAAAAAAAAAuIAAAAAAAAAAOIAAAAAAAAAAOIAAAAAAAAAQEJvbuIAAAAAAAAAwAL",
+  "iAAAAAAAA8L/iKCn+lgwTvj+DIAeHIg+gAPEDAAAAAAAAAAAAAAAAAAAAAAAAAAAAAAAAQwAAAIILPNj0C2IKg9lwJX/",
+  "AkMEdQEMBAQHgwYJm4gAAAAAAAPA/:10952a58",
+].join("")
+
+test "a version 1 save keeps its values and what's owed, and goes on by today's rules" {
+  var tuner = Tuner.resume(near_a_bound)
+  expect "{tuner.current()}" == "x=0.1 y=0.05 on=1"
+  expect tuner.pending() == [10] and not tuner.awaits(10, :first)
+  expect tuner.trials(10) is some(pair)
+    and "{pair.first}, {pair.second}" == "x=0.2 y=0.1 on=1, x=0 y=0 on=0"
+  expect tuner.report(10, :second, 2.0) == :recorded and tuner.save().starts_with("knobs-save:2:")
+}
