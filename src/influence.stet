@@ -8,7 +8,7 @@
 import bytes { Bytes }
 import ./setting { Setting }
 import ./slopes { Nudge, Round }
-import ./spread { Spread }
+import ./spread
 
 const significance = 0.05
 
@@ -37,9 +37,22 @@ data Tally {
   peak_log_evidence: F64 = 0.0,
 }
 
-// A round's nudges that had two real scores, their totals, and the recent gaps, which include
-// theirs.
-pub data Measured { nudges: [Nudge], round: Round, spread: read Spread }
+pub data Measured {
+  // A round's nudges that had two real scores, and their totals.
+  nudges: [Nudge],
+  round: Round,
+  // The gaps that the round's typical gap comes from, which end with its own.
+  recent_gaps: [F64],
+}
+
+// The typical gap of just the latest nudges. It's none if there's only one gap, which may be wild.
+fn Measured.typical_gap_of_last(self, nudges: Size) -> F64? {
+  gaps = @recent_gaps.last_items(nudges)
+  if gaps.size < 2 { return none }
+
+  // Sorting the same gaps again for every setting would be slow.
+  if gaps.size == @recent_gaps.size { @round.typical_gap } else { spread.quartile(gaps, 3) }
+}
 
 // Ties count here. It's 0 if there are no nudges.
 fn Measured.median_gap(self) -> F64 {
@@ -161,7 +174,7 @@ fn Tally.usual_gap(self, measured: Measured, median_gap: F64, width: F64) -> F64
   proved require 0 <= measured.round.pairs <= (1 << 56) - @pairs
 
   pairs = measured.round.pairs
-  recent = measured.spread.typical_gap_of_last(@pairs + pairs) else return median_gap
+  recent = measured.typical_gap_of_last(@pairs + pairs) else return median_gap
   predicted = slopes.saturated(@slope.abs() * width)
 
   // A lone pair is its own median, however wild it is.

@@ -278,7 +278,7 @@ pub spec fn Search.has_counted(self, pairs: [Scored], before: Search) -> Bool {
   identical(@spread.nudge_gaps, nudge_gaps_after(pairs, before.spread.nudge_gaps))
     and identical(@spread.repeat_gaps, repeat_gaps_after(pairs, before.spread.repeat_gaps))
     and (any round: Round {
-      measured = Measured { nudges: nudges_in(pairs), round, spread: @spread }
+      measured = Measured { nudges: nudges_in(pairs), round, recent_gaps: @spread.nudge_gaps }
       @is_total(round, nudges_in(pairs), before.tried_widths())
         and @evidence.has_added(before.evidence, measured, before.stall.held)
     })
@@ -499,7 +499,12 @@ fn Search.propose(edit self, pairs: [Scored]) -> Outcome {
   // There's no typical gap while every nudge has tied or crashed, but then any unit will do.
   typical_gap = @spread.typical_gap()
   unit = typical_gap else 1.0
-  measured = Measured { nudges, round: Round.of(nudges, @tried_widths(), unit), spread: @spread }
+  measured = Measured {
+    nudges,
+    round: Round.of(nudges, @tried_widths(), unit),
+    recent_gaps: @spread.nudge_gaps,
+  }
+
   @evidence.add(measured, @stall.held)
   @rounds += 1
 

@@ -53,12 +53,6 @@ pub fn Spread.add_repeat(edit self, difference: F64) {
 // other half would then look like outliers.
 pub fn Spread.typical_gap(self) -> F64? { quartile(@nudge_gaps, 3) }
 
-// The typical gap of just the latest nudges. It's none if there's only one, which may be wild.
-pub fn Spread.typical_gap_of_last(self, nudges: Size) -> F64? {
-  gaps = @nudge_gaps.last_items(nudges)
-  if gaps.size < 2 { none } else { quartile(gaps, 3) }
-}
-
 // The median gap between two scores of the same settings.
 pub fn Spread.noise(self) -> F64? {
   measured = try quartile(@repeat_gaps, 2)
