@@ -124,12 +124,13 @@ pub spec fn Evidence.has_added(self, before: Evidence, measured: Measured, held:
 
 spec fn Tally.has_added(self, before: Tally, measured: Measured, index: Int) -> Bool {
   round = measured.round
+  if round.pairs < 0 or @pairs != before.pairs + round.pairs { return false }
+
   width = round.widths.get(index) else return false
   usual_gap = before.usual_gap(measured, measured.median_gap(), width)
   slope = slopes.average_of(measured.nudges, index, width, usual_gap)
   share = F64(round.pairs) / F64(@pairs)
   @name == before.name
-    and @pairs == before.pairs + round.pairs
     and identical(@squares, before.squares + round.squares)
     and identical(@rise, before.rise + round.rises[index])
     and identical(@peak_log_evidence, max(before.peak_log_evidence, log_evidence(@rise, @squares)))

@@ -277,9 +277,10 @@ pub spec fn Search.has_counted(self, pairs: [Scored], before: Search) -> Bool {
 
   identical(@spread.nudge_gaps, nudge_gaps_after(pairs, before.spread.nudge_gaps))
     and identical(@spread.repeat_gaps, repeat_gaps_after(pairs, before.spread.repeat_gaps))
-    and (any round: Round {
-      measured = Measured { nudges: nudges_in(pairs), round, recent_gaps: @spread.nudge_gaps }
-      @is_total(round, nudges_in(pairs), before.tried_widths())
+    and (any measured: Measured {
+      identical(measured.nudges, nudges_in(pairs))
+        and identical(measured.recent_gaps, @spread.nudge_gaps)
+        and @is_total(measured.round, nudges_in(pairs), before.tried_widths())
         and @evidence.has_added(before.evidence, measured, before.stall.held)
     })
     and any round: Round {
@@ -385,8 +386,8 @@ pub fn Search.learn(edit self, pairs: [Scored]) -> Outcome {
     identical(@spread, old @spread) and identical(@evidence, old @evidence)
   }
 
-  // Crashes never shorten the nudges for good, and only a crash on both sides begins to.
-  claim if @rounds % 20 == 0 { @stall.halvings == 0 }
+  // Nothing is held or halved for good, and only a crash on both sides begins a halving.
+  claim if @rounds % 20 == 0 { not @stall.holds_any() and @stall.halvings == 0 }
   claim if old @stall.halvings == 0 and @stall.halvings > 0 {
     any pair in pairs { pair.first is :crash and pair.second is :crash }
   }

@@ -75,7 +75,9 @@ pub fn average(nudges: [Nudge], index: Size, width: F64, usual_gap: F64) -> F64 
   if width <= 0.0 or usual_gap <= 0.0 { return 0.0 }
 
   var rise = 0.0
-  for nudge in nudges {
+  for at, nudge in nudges {
+    invariant identical(rise, total_rise(nudges[..at], index, usual_gap))
+
     gap = (nudge.difference / usual_gap).clamp(-largest_gap, largest_gap)
     rise += if nudge.signs[index] { gap } else { -gap }
   }
