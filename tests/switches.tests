@@ -1,8 +1,9 @@
 // Checks that a setting that's already right at a bound, such as a switch, doesn't untune the
 // others.
 
-import knobs { Setting, Values }
-import ./helpers { dials, good_runs, squares_from, tune }
+import knobs { Setting, Tuner, Values }
+import random
+import ./helpers { Caller, dials, good_runs, squares_from, tune }
 
 fn loss(values: Values) -> F64 { squares_from(0.2, values.entries[..8]) }
 
@@ -78,4 +79,32 @@ test "dials are tuned beside any few settings that are right at their bounds" (
 
   best = tuner.confirmed()
   expect loss(best) < 0.02 and settled.all(setting => best.get(setting.name) == setting.start)
+}
+
+// Plays a run whose switch is right until pair `turn`. From then on, the value that it began with
+// costs 10, or crashes. Says whether it has flipped 1,000 pairs later.
+fn flips(start: Int, turn: Int, noise: F64, crashes: Bool, seed: Int) -> Bool {
+  var caller = Caller { tuner: Tuner.new(beside_switch(start), :minimize), always_restarts: false }
+  var rng = random.new(seed)
+  _ = caller.run(
+    turn,
+    noise,
+    edit rng,
+    values => loss(values) + if values.whole("on") == start { 0.0 } else { 10.0 },
+  )
+  _ = caller.run(1000, noise, edit rng, values => {
+    if values.whole("on") != start {
+      loss(values)
+    } else if crashes {
+      none
+    } else {
+      loss(values) + 10.0
+    }
+  })
+
+  caller.tuner.confirmed().whole("on") != start
+}
+
+test "a switch flips even if the dials are at their best, and there's no noise" {
+  expect flips(start: 1, turn: 3000, noise: 0.0, crashes: false, seed: 0)
 }
