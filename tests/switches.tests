@@ -108,3 +108,17 @@ fn flips(start: Int, turn: Int, noise: F64, crashes: Bool, seed: Int) -> Bool {
 test "a switch flips even if the dials are at their best, and there's no noise" {
   expect flips(start: 1, turn: 3000, noise: 0.0, crashes: false, seed: 0)
 }
+
+type Turn = Int where 0 <= it <= 2000
+type Quietness = Int where 1 <= it <= 9
+
+test "a switch flips whenever its value goes bad, however quiet the scores are" (
+  is_on: Bool,
+  turn: Turn,
+  quietness: Quietness,
+  crashes: Bool,
+  seed: u32,
+) {
+  set_time_limit(120s)
+  expect flips(if is_on { 1 } else { 0 }, turn, 0.1.powi(quietness), crashes, seed)
+}
