@@ -75,6 +75,8 @@
   that pulled hardest in that row. Its pull is the total, over the nudges behind those moves, of its
   upper trial's score minus its lower's, in typical gaps and at most 3 either way for each nudge. The
   pull's direction is ignored, a tie goes to the first declared, and a pull of 0 is never held.
+- If the setting that would be held is at a bound, and the undone move took it away from there by too
+  little to change its value, it stays free. Every other setting whose pull isn't 0 is held instead.
 - A setting presses on a bound when its value is the last before that bound, and a round's step is
   toward it. It's held as that round ends, unless a setting that isn't pressing pulled harder in that
   round. This doesn't depend on the move's verdict, and several can be held at once.

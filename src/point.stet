@@ -123,6 +123,17 @@ pub fn Point.pressing(self, settings: [Setting], steps: [F64]) -> List<Bool> {
   )
 }
 
+// Says whether a move takes each setting away from a bound, but too little to change its value.
+pub fn Point.leaving(self, settings: [Setting], move: Point) -> List<Bool> {
+  proved require @fits(settings), move.fits(settings)
+  claim result.size == settings.size
+
+  List.filled_by(settings.size, i => {
+    (from, to) = (@positions[i], move.positions[i])
+    to != from and settings[i].is_at_end(to, is_high: to < from)
+  })
+}
+
 // Two trials show the slope midway between them. So where a bound would cut one nudge short, both
 // are shortened alike, or the setting would be steered by the slope at some other value.
 fn tried(setting: Setting, position: F64, is_held: Bool, reach: F64, share: F64) -> Bracket {

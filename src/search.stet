@@ -422,7 +422,7 @@ fn Search.judge(edit self, moved: Score, previous: Score) -> Outcome {
 
   if has_failed {
     @age += undo_aging
-    @stall.undo_move()
+    @stall.undo_move(@point.leaving(@settings, move))
     return :undone
   }
 

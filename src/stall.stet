@@ -73,8 +73,8 @@ pub fn Stall.keep_move(edit self) {
 
 // Once the row is long enough, holds the free setting that has pulled hardest in it. A setting that
 // spoils every move does so steadily, while the others' pulls are mostly chance and cancel out.
-pub fn Stall.undo_move(edit self) {
-  proved require @undone < Int.max_value()
+pub fn Stall.undo_move(edit self, leaving: [Bool]) {
+  proved require @undone < Int.max_value(), leaving.size == @held.size
 
   @undone += 1
   if @undone < patience { return }
@@ -87,5 +87,14 @@ pub fn Stall.undo_move(edit self) {
     }
   }
 
-  if culprit is some(index) { @held[index] = true }
+  index = culprit else return
+  if not leaving[index] {
+    @held[index] = true
+    return
+  }
+
+  // It kept its value, so it isn't to blame. Its steps can only add up while the others are still.
+  for i, pull in @pulls {
+    if i != index and pull != 0.0 { @held[i] = true }
+  }
 }

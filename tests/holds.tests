@@ -174,3 +174,12 @@ test "settings that all press on their bounds aren't held" {
   var tuner = tuner_of(dials(3, start: 1.0))
   expect play_round(edit tuner, [4.0, 2.0, 1.0]).0 == :stayed and tuner.held() == []
 }
+
+test "if the hardest pull is away from a bound, and has changed no value, the others are held" {
+  var tuner = tuner_of([Setting.whole("on", 0, 1, 0)] + dials(2))
+
+  // The gaps are 4 and 2, so x1's pulls cancel with no rounding.
+  play_moves(edit tuner, [3.0, 1.0, 0.0], :undone, times: 3)
+  expect tuner.held() == ["x0"]
+  expect play_round(edit tuner, [4.0, 0.0, 0.0]).0 == :stayed
+}
