@@ -1,7 +1,10 @@
 // Every later release has to read these saves, which the first one wrote. Never write them anew.
 // Their run has a real x on a log scale and a whole t, and two nudges in each round.
 
-import knobs { Tuner }
+import crc
+import knobs { Setting, Tuner }
+import random
+import ./helpers { report_trial }
 
 const with_move: Text = [
   "knobs-save:1:gpqo8PKKDhNfGIRJ3WU/dBl+7YCNgzviPfeiBd8wHUD0YeaeDvZBeOIzMzMzMzPDP8GCZuIAAAAAAAD",
@@ -83,4 +86,24 @@ test "a version 1 save keeps its values and what's owed, and goes on by today's 
   expect tuner.trials(10) is some(pair)
     and "{pair.first}, {pair.second}" == "x=0.2 y=0.1 on=1, x=0 y=0 on=0"
   expect tuner.report(10, :second, 2.0) == :recorded and tuner.save().starts_with("knobs-save:2:")
+}
+
+// The checksum is of what the last release of version 1 answered.
+test "a run that's clear of bounds and of pairs with two crashes goes as it did then" {
+  settings = [
+    Setting.real("x", 0.0, 1.0, 0.5, nudge: 0.04),
+    Setting.real("y", 0.01, 100.0, 1.0, :log, 0.04),
+    Setting.whole("n", 4, 400, 200, nudge: 0.04, multiple_of: 4),
+  ]
+
+  var tuner = Tuner.new(settings, :minimize), rng = random.new(1), answers = ""
+  for _ in 0..1000 {
+    pair = tuner.next_pair(settings.map(_ => rng.chance(0.5))) else panic("no score is owed")
+    first: F64? = if rng.chance(0.2) { none } else { rng.normal().powi(5) }
+    _ = report_trial(edit tuner, pair.id, :first, first)
+    outcome = tuner.report(pair.id, :second, rng.normal())
+    answers.add("{pair} {outcome.name} {tuner.influences().map(found => found.p_value)}")
+  }
+
+  expect crc.crc32(0, answers) == 2939803953
 }
