@@ -1,32 +1,24 @@
 # Notes
 
-## Open questions about the spec
-- What should a slope be when its setting's first pair stands alone, because `pairs_per_move` is 1 or
-  the round's other nudges all crashed? Rule 15 wants a wild score limited, but a slope should be what
-  its pairs measured, and nothing tells the two apart. That pair counts in full.
-
 ## Rules that must always hold
-1. No trial, and no current setting, is ever outside the bounds that I declared. After a revision,
-   those are the new ones.
-2. My whole-number settings always get whole values. In every trial, and in the current and confirmed
-   settings, each is a multiple of its `multiple_of`.
-3. A pair changes nothing until both of its scores have arrived.
-4. No pair counts twice, however often or late I report it.
-5. A move that fails its confirmation leaves me with exactly the settings that I had before.
-6. A call that's refused changes nothing.
-7. The tuner never gets stuck: it either has a pair for me, or is waiting for a score that I owe.
-8. No setting is held for good, and the settings that could move are never all held.
-9. A move whose own confirmation trial crashes leaves me with exactly the settings that I had before.
-10. A pair with a crash never enters the noise, slopes or p-values that I'm shown.
-11. A resumed run goes on exactly as if it had never stopped, and later releases read today's saves.
-12. No text, however it was made, panics or resumes into a tuner that breaks one of these rules.
-13. A revision never changes a value that's within its new bounds.
-14. A run in which no nudge reaches a bound, and no pair has two crashes, gets the trials, moves and
-    p-values that it got from the releases that saved as version 1.
-15. One wild score in a round of eight nudges can't swamp a slope.
-16. A machine that's only down for a while does no lasting harm.
-17. After a rollback, the earlier release either reads my save rightly or refuses it as
-    `:unknown_version`.
+1. In every trial, and in the current and confirmed settings, each setting is within the bounds that I
+   last declared, and a whole one is a multiple of its `multiple_of`.
+2. A pair changes nothing until both of its scores have arrived, and never counts twice, however often
+   or late I report it.
+3. A move that fails its confirmation, as it does if its own trial crashes, leaves me with exactly the
+   settings that I had before.
+4. A call that's refused changes nothing.
+5. The tuner never gets stuck: it either has a pair for me, or is waiting for a score that I owe.
+6. No setting is held for good, and the settings that could move are never all held.
+7. A pair with a crash never enters the noise, slopes or p-values that I'm shown.
+8. A machine that's only down for a while does no lasting harm.
+9. One wild score in a round of eight nudges can't swamp a slope. But a setting's first pair counts in
+   full in its slope if it stands alone, because `pairs_per_move` is 1 or the round's other nudges all
+   crashed. Nothing could show that its score was wild.
+10. A resumed run goes on exactly as if it had never stopped. Later releases read today's saves, and
+    an earlier one either reads a save rightly or refuses it as `:unknown_version`.
+11. No text, however it was made, panics or resumes into a tuner that breaks one of these rules.
+12. A revision never changes a value that's within its new bounds.
 
 ## Other rules that a user would notice
 - A setting declares both a `scale`, linear or logarithmic, and the size of its `nudge`.
@@ -100,7 +92,7 @@
 - A save is ASCII, whatever the settings are named. It isn't secret or signed, so one that's forged
   is accepted if its run keeps the rules above and its numbers are in range.
 - A save that has used over half of the 2^56 ids is refused. No real run gets that far, and a forged
-  one could otherwise run out of ids, against rule 7.
+  one could otherwise run out of ids, and get stuck.
 - To a revision, a new order, a new nudge and new options are all differences, so they wait until
   between rounds and release every hold. A bound of -0 is the same as one of 0.
 - A revision's refusals come in this order: a shared name, a change between real and whole, not being
