@@ -91,8 +91,8 @@ test "any kind of setting is tuned to its best beside either bound, from any sta
   seed: u32,
 ) {
   best = F64(if is_high { 1000 - margin } else { margin })
-  tuner = Tuner.new([kind.setting(start)], :minimize, Options { pairs_per_move: 2 })
-  var caller = Caller { tuner, always_restarts: false }, rng = random.new(seed)
+  var caller = Caller.new([kind.setting(start)], Options { pairs_per_move: 2 })
+  var rng = random.new(seed)
 
   // Noise keeps a setting wandering, so this looks at the middle of where it has been lately.
   var places = List<F64>()

@@ -2,7 +2,7 @@
 
 import knobs { Goal, Influence, Options, Outcome, Pair, Side, Tuner, Values }
 import random
-import ./helpers { dials, nearly_always, report_trial, squares_from, tune }
+import ./helpers { dials, good_runs, report_trial, squares_from }
 
 fn influence_of(tuner: Tuner, name: Str) -> Influence {
   tuner.influences().first_where(found => found.name == name) else panic("it's listed")
@@ -118,15 +118,17 @@ test "while every trial crashes, there's always a next pair and nothing changes"
 }
 
 test "dials are tuned while a quarter of the trials crash" {
-  expect nearly_always(seed => {
-    tuner = tune(dials(8), 1000, seed, (values, edit rng) => {
-      if rng.chance(0.25) { return none }
-      squares_from(0.2, values.entries) + 0.01 * rng.normal()
+  good = good_runs(dials(8), (edit caller, edit rng) => {
+    _ = caller.play(1000, edit rng, (values, edit same_rng) => {
+      if same_rng.chance(0.25) { return none }
+      squares_from(0.2, values.entries) + 0.01 * same_rng.normal()
     })
 
-    squares_from(0.2, tuner.confirmed().entries) < 0.02
-      and tuner.influences().all(found => -1.0 < found.slope < 1.0)
+    squares_from(0.2, caller.tuner.confirmed().entries) < 0.02
+      and caller.tuner.influences().all(found => -1.0 < found.slope < 1.0)
   })
+
+  expect good >= 18
 }
 
 // Is best with the first dial as high as it can go without crashing.
@@ -136,15 +138,14 @@ fn beside_a_crash(values: Values) -> F64? {
 }
 
 test "a dial is tuned toward values that always crash, and its slope stays true" {
-  expect nearly_always(seed => {
-    tuner = tune(dials(8), 1000, seed, (values, edit rng) => {
-      (try beside_a_crash(values)) + 0.01 * rng.normal()
-    })
-
-    beside_a_crash(tuner.confirmed()) is some(cost)
+  good = good_runs(dials(8), (edit caller, edit rng) => {
+    _ = caller.run(1000, 0.01, edit rng, beside_a_crash)
+    beside_a_crash(caller.tuner.confirmed()) is some(cost)
       and cost < -0.45
-      and -2.0 < influence_of(tuner, "x0").slope < 0.0
+      and -2.0 < influence_of(caller.tuner, "x0").slope < 0.0
   })
+
+  expect good >= 18
 }
 
 // A pair as a caller ran it, for two dials. A score of none is a crash.

@@ -87,8 +87,7 @@ test "soon after a machine comes back, the nudges are as long as ever and the sl
 ) {
   // It's too far from its bounds to reach them.
   settings = [Setting.real("x", -1000.0, 1000.0, 0.0, nudge: 0.0005)]
-  var caller = Caller { tuner: Tuner.new(settings, :minimize), always_restarts: false }
-  var rng = random.new(seed)
+  var caller = Caller.new(settings), rng = random.new(seed)
   _ = caller.run(before, 0.01, edit rng, values => values.real("x"))
   _ = caller.run(down, 0.01, edit rng, _ => none)
   _ = caller.run(70, 0.01, edit rng, values => values.real("x"))
@@ -123,8 +122,8 @@ fn share_tried(edit caller: Caller, first: F64?, second: F64?) -> F64 {
 }
 
 test "nudges are halved from a crash on both sides until one runs, and then doubled back" {
-  tuner = Tuner.new(dials(1), :minimize, Options { pairs_per_move: 1 })
-  var caller = Caller { tuner, always_restarts: each(false, true) }
+  options = Options { pairs_per_move: 1 }
+  var caller = Caller.new(dials(1), options, always_restarts: each(false, true))
   rounds: List<(F64?, F64?, F64)> = [
     (none, 1.0, 1.0),
     (none, none, 1.0),

@@ -1,31 +1,11 @@
 // What the tests of whole runs share.
 
-import knobs {
-  BadSetting, Entry, LookupError, Options, Outcome, Pair, Setting, Side, Tuner, Values,
-}
+import knobs { BadSetting, Entry, Goal, Options, Outcome, Pair, Setting, Side, Tuner, Values }
 import random
 
 // Reports a score, or for none a crash.
 pub fn report_trial(edit tuner: Tuner, id: Int, side: Side, score: F64?) -> Outcome {
   if score is some(real) { tuner.report(id, side, real) } else { tuner.report_crash(id, side) }
-}
-
-// Runs a number of pairs, and returns the tuner. A cost of none is a crash.
-pub fn tune(
-  settings: [Setting],
-  pairs: Int,
-  seed: Int,
-  cost: fn(Values, edit random.Rng) -> F64?,
-  options: Options = Options {},
-) -> Tuner {
-  var tuner = Tuner.new(settings, :minimize, options), rng = random.new(seed)
-  for _ in 0..pairs {
-    pair = tuner.next_pair(settings.map(_ => rng.chance(0.5))) else panic("no score is owed")
-    _ = report_trial(edit tuner, pair.id, :first, cost(pair.first, edit rng))
-    _ = report_trial(edit tuner, pair.id, :second, cost(pair.second, edit rng))
-  }
-
-  tuner
 }
 
 // Settings from 0 to 1.
@@ -44,21 +24,20 @@ pub fn squares_from(best: F64, entries: [Entry]) -> F64 {
   total
 }
 
-// Whether at least 18 of 20 seeds give a good run.
-pub fn nearly_always<E>(is_good: fn(Int) -> Bool fails E) -> Bool fails E {
-  var good = 0
-  for seed in 0..20 {
-    if is_good(seed) { good += 1 }
-  }
-
-  good >= 18
-}
-
 // Saves a tuner, and returns the one that's resumed from that text.
 pub fn restarted(tuner: Tuner) -> Tuner { Tuner.resume(tuner.save()) }
 
 // Calls a tuner, and may restart it after every call.
 pub data Caller { tuner: Tuner, always_restarts: Bool }
+
+pub fn Caller.new(
+  settings: [Setting],
+  options: Options = Options {},
+  goal: Goal = :minimize,
+  always_restarts: Bool = false,
+) -> Caller {
+  Caller { tuner: Tuner.new(settings, goal, options), always_restarts }
+}
 
 pub fn Caller.restart(edit self) { @tuner = restarted(@tuner) }
 
@@ -89,40 +68,65 @@ pub fn Caller.revise(edit self, settings: [Setting], options: Options? = none) {
   @end_call()
 }
 
-// Runs a number of pairs with random signs, and returns the last outcome. A cost of none is a
+// Runs a number of pairs with random signs, and returns the last outcome. A score of none is a
 // crash.
-pub fn Caller.run(
+pub fn Caller.play<E>(
   edit self,
   pairs: Int,
-  noise: F64,
   edit rng: random.Rng,
-  cost: fn(Values) -> F64? fails LookupError,
+  score: fn(Values, edit random.Rng) -> F64? fails E,
 ) -> Outcome {
+  count = @tuner.current().entries.size
   var outcome = Outcome.recorded
   for _ in 0..pairs {
-    pair = @pair(@tuner.current().entries.map(_ => rng.chance(0.5)))
-    first = cost(pair.first).map(score => score + noise * rng.normal())
-    outcome = @score(pair.id, first, cost(pair.second).map(score => score + noise * rng.normal()))
+    pair = @pair(List.filled_by(count, _ => rng.chance(0.5)))
+    first = score(pair.first, edit rng)
+    outcome = @score(pair.id, first, score(pair.second, edit rng))
   }
 
   outcome
 }
 
-// Counts the good runs among 20 seeds. The first is also run with a restart after every call, and
-// has to end in the same way.
+// Plays pairs whose scores are a cost plus normal noise.
+pub fn Caller.run<E>(
+  edit self,
+  pairs: Int,
+  noise: F64,
+  edit rng: random.Rng,
+  cost: fn(Values) -> F64? fails E,
+) -> Outcome {
+  @play(pairs, edit rng, (values, edit same_rng) => (try cost(values)) + noise * same_rng.normal())
+}
+
+// Plays a new run, and returns its tuner.
+pub fn tune<E>(
+  settings: [Setting],
+  pairs: Int,
+  seed: Int,
+  score: fn(Values, edit random.Rng) -> F64? fails E,
+  options: Options = Options {},
+) -> Tuner {
+  var caller = Caller.new(settings, options), rng = random.new(seed)
+  _ = caller.play(pairs, edit rng, score)
+  caller.tuner
+}
+
+// Counts the good runs among 20 seeds. The first `restarted_seeds` are also run with a restart
+// after every call, and have to end in the same way.
 pub fn good_runs<E>(
   settings: [Setting],
   is_good: fn(edit Caller, edit random.Rng) -> Bool fails E,
+  restarted_seeds: Int = 1,
 ) -> Int fails E | BadSetting {
   var good = 0
   for seed in 0..20 {
-    var caller = Caller { tuner: Tuner.new(settings, :minimize), always_restarts: false }
-    var restarting = Caller { ..caller, always_restarts: true }
-    var rng = random.new(seed), same_rng = random.new(seed)
-    if is_good(edit caller, edit rng) { good += 1 }
-    if seed == 0 {
-      _ = is_good(edit restarting, edit same_rng)
-      expect restarting.tuner.save() == caller.tuner.save()
+    var caller = Caller.new(settings), rng = random.new(seed)
+    was_good = is_good(edit caller, edit rng)
+    if was_good { good += 1 }
+    if seed < restarted_seeds {
+      var restarting = Caller.new(settings, always_restarts: true), same_rng = random.new(seed)
+      was_good_restarting = is_good(edit restarting, edit same_rng)
+      expect was_good_restarting == was_good and restarting.tuner.save() == caller.tuner.save()
     }
   }
 
@@ -131,8 +135,8 @@ pub fn good_runs<E>(
 
 // A dial x at 0.5, whose five repeats have tied. Pairs 6 and 7 are out, and 6 has its first score.
 pub fn in_first_round(always_restarts: Bool) -> Caller {
-  tuner = Tuner.new([Setting.real("x", 0.0, 1.0, 0.5)], :minimize, Options { pairs_per_move: 2 })
-  var caller = Caller { tuner, always_restarts }
+  settings = [Setting.real("x", 0.0, 1.0, 0.5)]
+  var caller = Caller.new(settings, Options { pairs_per_move: 2 }, :minimize, always_restarts)
   for _ in 0..5 {
     expect caller.score(caller.pair([true]).id, 5.0, 5.0) == :recorded
   }

@@ -21,9 +21,7 @@ fn descend(edit caller: Caller, pairs: Int, wild_id: Int? = none) -> Outcome {
   outcome
 }
 
-fn one_dial() -> Caller {
-  Caller { tuner: Tuner.new(dials(1), :minimize), always_restarts: each(false, true) }
-}
+fn one_dial() -> Caller { Caller.new(dials(1), always_restarts: each(false, true)) }
 
 test "a slope is what its pairs measured once the bounds are widened" {
   var caller = one_dial()
@@ -100,8 +98,7 @@ fn play_round(edit caller: Caller, scores: fn(Pair, Int) -> (F64?, F64?) fails L
 
 // Returns a run that has had gaps of this size, and whose dial's slope has just begun afresh.
 fn after_gaps(size: Magnitude, pairs_per_move: RoundSize, seed: u32) -> Caller {
-  tuner = Tuner.new([Setting.real("x0", 0.0, 2.0, 0.5)], :minimize)
-  var caller = Caller { tuner, always_restarts: false }, rng = random.new(seed)
+  var caller = Caller.new([Setting.real("x0", 0.0, 2.0, 0.5)]), rng = random.new(seed)
   for _ in 0..rng.below(6) {
     play_round(edit caller, (_, _) => (10.0.powi(size) * rng.normal(), 0.0))
   }

@@ -2,7 +2,7 @@
 
 import knobs { BadSetting, Options, Outcome, Pair, ReviseError, Scale, Setting, Tuner, Values }
 import random
-import ./helpers { Caller, dials, nearly_always, squares_from }
+import ./helpers { Caller, dials, good_runs, squares_from }
 
 fn block(
   low: Int = 4096,
@@ -186,19 +186,13 @@ fn cost(values: Values) -> F64 {
 
 test "block is tuned beside three dials" {
   set_time_limit(120s)
-  always_restarts = each(false, true)
-  expect nearly_always(seed => {
-    var caller = Caller { tuner: Tuner.new([block()] + dials(3), :minimize), always_restarts }
-    var rng = random.new(seed)
-    for _ in 0..600 {
-      pair = caller.pair(List.filled_by(4, _ => rng.chance(0.5)))
-      first = cost(pair.first) + 0.01 * rng.normal()
-      _ = caller.score(pair.id, first, cost(pair.second) + 0.01 * rng.normal())
-    }
-
+  good = good_runs([block()] + dials(3), (edit caller, edit rng) => {
+    _ = caller.run(600, 0.01, edit rng, values => cost(values))
     best = caller.tuner.confirmed()
     best.whole("block") is 77824 | 81920 | 86016 and cost(best) < 0.05
-  })
+  }, restarted_seeds: 20)
+
+  expect good >= 18
 }
 
 // Scaling by a power of two is exact, so the two runs round alike.
@@ -211,16 +205,8 @@ test "a run in multiples of 4096 goes as one that counts them does" (seed: u32, 
   counted = Setting.whole("block", low, high, start, scale, nudge)
   sized = Setting.whole("block", low * 4096, high * 4096, start * 4096, scale, nudge, 4096)
   options = Options { pairs_per_move: 2, tolerance: 0.0 }
-  var counts = Caller {
-    tuner: Tuner.new([counted] + dials(1), :minimize, options),
-    always_restarts: false,
-  }
-
-  var sizes = Caller {
-    tuner: Tuner.new([sized] + dials(1), :minimize, options),
-    always_restarts: false,
-  }
-
+  var counts = Caller.new([counted] + dials(1), options)
+  var sizes = Caller.new([sized] + dials(1), options)
   for _ in 0..200 {
     signs = [rng.chance(0.5), rng.chance(0.5)]
     (count, size) = (counts.pair(signs), sizes.pair(signs))

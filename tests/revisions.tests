@@ -4,9 +4,7 @@ import knobs {
   Influence, LookupError, Options, Outcome, ReviseError, Scale, Setting, Tuner, Values,
 }
 import random
-import ./helpers {
-  Caller, after_first_move, dials, in_first_round, nearly_always, squares_from, tried,
-}
+import ./helpers { Caller, after_first_move, dials, good_runs, in_first_round, squares_from, tried }
 
 fn dial(name: Str, start: F64 = 0.5, nudge: F64 = 0.15) -> Setting {
   Setting.real(name, 0.0, 1.0, start, nudge: nudge)
@@ -160,8 +158,7 @@ fn push_up(edit caller: Caller) {
 
 test "a whole setting's small steps are kept with its bounds and scale, and dropped otherwise" {
   options = Options { pairs_per_move: 1, step_size: 0.6 }
-  tuner = Tuner.new([Setting.whole("n", 1, 2, 1)], :maximize, options)
-  var caller = Caller { tuner, always_restarts: each(false, true) }
+  var caller = Caller.new([Setting.whole("n", 1, 2, 1)], options, :maximize, each(false, true))
   push_up(edit caller)
 
   (high, scale, reached) = each((2, Scale.linear, 2), (2, Scale.log, 1), (3, Scale.linear, 1))
@@ -178,18 +175,6 @@ test "a value of -0 is within bounds that begin or end at 0, and keeps its sign"
   expect tuner.current().real("x").bits() == (-0.0).bits()
 }
 
-// Runs one pair with random signs.
-fn run_pair(
-  edit caller: Caller,
-  edit rng: random.Rng,
-  noise: F64,
-  cost: fn(Values) -> F64 fails LookupError,
-) -> Outcome {
-  pair = caller.pair(caller.tuner.current().entries.map(_ => rng.chance(0.5)))
-  first = cost(pair.first) + noise * rng.normal()
-  caller.score(pair.id, first, cost(pair.second) + noise * rng.normal())
-}
-
 fn lopsided(values: Values) -> F64 {
   t = F64(values.whole("t"))
   64.0 / t + t + (values.real("y") - 0.8).powi(2)
@@ -197,9 +182,11 @@ fn lopsided(values: Values) -> F64 {
 
 test "a hold outlasts a restart and a revision that changes nothing, but no other" {
   (t, y) = (Setting.whole("t", 1, 32, 8), dial("y", start: 0.2))
-  var caller = Caller { tuner: Tuner.new([t, y], :minimize), always_restarts: each(false, true) }
+  var caller = Caller.new([t, y], always_restarts: each(false, true))
   var rng = random.new(each(0..5))
-  while not caller.tuner.held().has("t") { _ = run_pair(edit caller, edit rng, 0.001, lopsided) }
+  while not caller.tuner.held().has("t") {
+    _ = caller.run(1, 0.001, edit rng, values => lopsided(values))
+  }
 
   caller.restart()
   expect caller.tuner.held() == ["t"]
@@ -219,32 +206,33 @@ fn threads_cost(values: Values) -> F64 {
   (F64(values.whole("threads") - 20) / 8.0).powi(2) + squares_from(0.2, values.entries[1..5])
 }
 
+fn is_tuned_once_widened(edit caller: Caller, edit rng: random.Rng) -> Bool {
+  var outcome = caller.run(300, 0.01, edit rng, values => threads_cost(values))
+  while outcome is :recorded | :moved {
+    outcome = caller.run(1, 0.01, edit rng, values => threads_cost(values))
+  }
+
+  expect caller.tuner.confirmed().whole("threads") == 8
+  caller.restart()
+  pinned = Setting.real("x4", 0.5, 0.5, 0.5)
+  caller.revise([Setting.whole("threads", 1, 32, 4)] + dials(4) + [pinned])
+  _ = caller.run(600, 0.01, edit rng, values => {
+    expect values.real("x4") == 0.5
+    threads_cost(values)
+  })
+
+  best = caller.tuner.confirmed()
+  19 <= best.whole("threads") <= 21 and threads_cost(best) < 0.05
+}
+
 test "a setting that pressed against its bound finds its best once that's widened" {
   set_time_limit(120s)
-  always_restarts = each(false, true)
-  expect nearly_always(seed => {
-    tuner = Tuner.new([Setting.whole("threads", 1, 8, 4)] + dials(5), :minimize)
-    var caller = Caller { tuner, always_restarts }, rng = random.new(seed), pairs = 0
-    loop {
-      outcome = run_pair(edit caller, edit rng, 0.01, threads_cost)
-      pairs += 1
-      if pairs >= 300 and outcome is :stayed | :kept | :undone { break }
-    }
-
-    expect caller.tuner.confirmed().whole("threads") == 8
-    caller.restart()
-    pinned = Setting.real("x4", 0.5, 0.5, 0.5)
-    caller.revise([Setting.whole("threads", 1, 32, 4)] + dials(4) + [pinned])
-    for _ in 0..600 {
-      _ = run_pair(edit caller, edit rng, 0.01, values => {
-        expect values.real("x4") == 0.5
-        threads_cost(values)
-      })
-    }
-
-    best = caller.tuner.confirmed()
-    19 <= best.whole("threads") <= 21 and threads_cost(best) < 0.05
-  })
+  good = good_runs(
+    [Setting.whole("threads", 1, 8, 4)] + dials(5),
+    is_tuned_once_widened,
+    restarted_seeds: 20,
+  )
+  expect good >= 18
 }
 
 test "refusals say what was wrong" {

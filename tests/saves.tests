@@ -2,7 +2,9 @@
 
 import knobs { Goal, Options, Setting, Side, Tuner }
 import random
-import ./helpers { after_first_move, dials, in_first_round, report_trial, restarted, tried, tune }
+import ./helpers {
+  Caller, after_first_move, dials, in_first_round, report_trial, restarted, tried, tune,
+}
 
 test "a restart keeps the pairs that are out, and the scores that had arrived" {
   var caller = in_first_round(each(false, true))
@@ -117,14 +119,10 @@ test "an awkward run that restarts after every call answers as one that never st
 
 // The size of the save of 30 dials, at the first time between rounds after this many pairs.
 fn save_size(pairs: Int) -> Int {
-  var tuner = tune(dials(30), pairs, 1, (_, edit rng) => rng.normal()), rng = random.new(2)
-  loop {
-    pair = tuner.next_pair(List.filled_by(30, _ => rng.chance(0.5))) else panic("no score is owed")
-    _ = tuner.report(pair.id, :first, rng.normal())
-    if tuner.report(pair.id, :second, rng.normal()) is :stayed | :kept | :undone {
-      return tuner.save().size
-    }
-  }
+  tuner = tune(dials(30), pairs, 1, (_, edit rng) => rng.normal())
+  var caller = Caller { tuner, always_restarts: false }, rng = random.new(2)
+  while caller.run(1, 1.0, edit rng, _ => 0.0) is :recorded | :moved {}
+  caller.tuner.save().size
 }
 
 test "a save doesn't keep growing" { expect save_size(20_000) <= 2 * save_size(200) }

@@ -2,20 +2,23 @@
 
 import knobs { Setting, Value, Values }
 import random
-import ./helpers { dials, nearly_always, squares_from, tune }
+import ./helpers { dials, good_runs, squares_from, tune }
 
 // Is lowest at 8, where it's 16. It's much steeper below that, so a nudge from 8 points up.
 fn lopsided(number: Int) -> F64 { 64.0 / F64(number) + F64(number) }
 
 test "a dial is tuned beside a lopsided setting" {
   settings = [Setting.whole("t", 1, 32, each(8, 20)), Setting.real("y", 0.0, 1.0, 0.2)]
-  expect nearly_always(seed => {
-    best = tune(settings, 2000, seed, (values, edit rng) => {
-      lopsided(values.whole("t")) + (values.real("y") - 0.8).powi(2) + 0.001 * rng.normal()
-    }).confirmed()
+  good = good_runs(settings, (edit caller, edit rng) => {
+    _ = caller.run(2000, 0.001, edit rng, values => {
+      lopsided(values.whole("t")) + (values.real("y") - 0.8).powi(2)
+    })
 
+    best = caller.tuner.confirmed()
     best.whole("t") == 8 and best.real("y").is_near(0.8, 0.1)
   })
+
+  expect good >= 18
 }
 
 fn two_lopsided(values: Values) -> F64 {
@@ -27,12 +30,12 @@ fn two_lopsided(values: Values) -> F64 {
 test "twenty dials are tuned beside two lopsided settings" {
   set_time_limit(120s)
   wholes: List<Setting> = [Setting.whole("t", 1, 32, 20), Setting.whole("u", 1, 32, 20)]
-  settings = wholes + dials(20, start: 0.2)
-  expect nearly_always(seed => {
-    tuner =
-      tune(settings, 3000, seed, (values, edit rng) => two_lopsided(values) + 0.001 * rng.normal())
-    two_lopsided(tuner.confirmed()) < 32.05
+  good = good_runs(wholes + dials(20, start: 0.2), (edit caller, edit rng) => {
+    _ = caller.run(3000, 0.001, edit rng, values => two_lopsided(values))
+    two_lopsided(caller.tuner.confirmed()) < 32.05
   })
+
+  expect good >= 18
 }
 
 // Is lowest at `best`, where it's 0, and is much steeper on one side than on the other.

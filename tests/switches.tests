@@ -84,8 +84,7 @@ test "dials are tuned beside any few settings that are right at their bounds" (
 // Plays a run whose switch is right until pair `turn`. From then on, the value that it began with
 // costs 10, or crashes. Says whether it has flipped 1,000 pairs later.
 fn flips(start: Int, turn: Int, noise: F64, crashes: Bool, seed: Int) -> Bool {
-  var caller = Caller { tuner: Tuner.new(beside_switch(start), :minimize), always_restarts: false }
-  var rng = random.new(seed)
+  var caller = Caller.new(beside_switch(start)), rng = random.new(seed)
   _ = caller.run(
     turn,
     noise,
