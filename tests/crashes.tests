@@ -2,84 +2,67 @@
 
 import knobs { Goal, Influence, Options, Outcome, Pair, Side, Tuner, Values }
 import random
-import ./helpers { dials, good_runs, report_trial, squares_from }
+import ./helpers { Caller, Percent, after_repeats, dials, good_runs, influence_of, squares_from }
 
-fn influence_of(tuner: Tuner, name: Str) -> Influence {
-  tuner.influences().first_where(found => found.name == name) else panic("it's listed")
-}
-
-fn next_pair(edit tuner: Tuner) -> Pair { tuner.next_pair([true]) else panic("the round has room") }
-
-fn score(edit tuner: Tuner, pair: Pair, first: F64?, second: F64?) -> Outcome {
-  expect report_trial(edit tuner, pair.id, :first, first) == :recorded
-  report_trial(edit tuner, pair.id, :second, second)
-}
-
-// Returns a tuner of one dial, whose five repeats have each had these scores.
-fn after_repeats(goal: Goal, pairs_per_move: Int, first: F64?, second: F64?) -> Tuner {
-  var tuner = Tuner.new(dials(1), goal, Options { pairs_per_move })
-  for _ in 0..5 {
-    pair = next_pair(edit tuner)
-    expect pair.purpose == :repeat and score(edit tuner, pair, first, second) == :recorded
-  }
-
-  tuner
-}
+const one_pair = Options { pairs_per_move: 1 }
 
 fn is_at(values: Values, wanted: F64) -> Bool { values.real("x0").is_near(wanted, 1e-12) }
 
 test "two crashes are a tie for the move, and aren't averaged into the slope" {
-  var tuner = after_repeats(:minimize, 2, 5.0, 5.0)
-  scored = next_pair(edit tuner)
+  var caller = after_repeats(dials(1), Options { pairs_per_move: 2 })
+  scored = caller.pair([true])
   expect is_at(scored.first, 0.65) and is_at(scored.second, 0.35)
-  expect score(edit tuner, scored, 6.5, 3.5) == :recorded
+  expect caller.score(scored.id, 6.5, 3.5) == :recorded
 
-  crashed = next_pair(edit tuner)
-  expect tuner.report_crash(crashed.id, :first) == :recorded
-  expect tuner.report(crashed.id, :first, 1.0) fails :not_awaited(_)
-  expect tuner.report_crash(crashed.id, :first) fails :not_awaited(_)
-  expect tuner.report_crash(crashed.id + 1, :first) fails :unknown_pair(_)
-  expect tuner.next_pair([true]) is none and tuner.pending() == [crashed.id]
+  crashed = caller.pair([true])
+  expect caller.report(crashed.id, :first, none) == :recorded
+  expect caller.report(crashed.id, :first, 1.0) fails :not_awaited(_)
+  expect caller.report(crashed.id, :first, none) fails :not_awaited(_)
+  expect caller.report(crashed.id + 1, :first, none) fails :unknown_pair(_)
+  expect caller.tuner.next_pair([true]) is none and caller.tuner.pending() == [crashed.id]
 
-  expect tuner.report_crash(crashed.id, :second) == :moved
-  expect is_at(tuner.current(), 0.425) and tuner.noise() == 0.0 and tuner.held() == []
-  expect influence_of(tuner, "x0").slope.is_near(10.0, 1e-9)
+  expect caller.report(crashed.id, :second, none) == :moved
+  expect is_at(caller.tuner.current(), 0.425)
+    and caller.tuner.noise() == 0.0
+    and caller.tuner.held() == []
+  expect influence_of(caller.tuner, "x0").slope.is_near(10.0, 1e-9)
 }
 
-// Returns a tuner that has had a crash in every pair, and has just moved away from one at 0.65.
-fn after_a_crash(goal: Goal) -> Tuner {
-  var tuner = after_repeats(goal, 1, none, 5.0)
-  pair = next_pair(edit tuner)
-  expect is_at(pair.first, 0.65) and score(edit tuner, pair, none, 1000.0) == :moved
-  tuner
+// Returns a run that has had a crash in every pair, and has just moved away from one at 0.65.
+fn after_a_crash(goal: Goal) -> Caller {
+  var caller = after_repeats(dials(1), one_pair, goal, scores: (none, 5.0))
+  pair = caller.pair([true])
+  expect is_at(pair.first, 0.65) and caller.score(pair.id, none, 1000.0) == :moved
+  caller
 }
 
 test "one crash loses by a typical gap, even before any gap or noise is known" {
-  tuner = after_a_crash(each(Goal.all))
-  expect is_at(tuner.current(), 0.35) and tuner.noise() is none
-  expect tuner.influences() == [Influence { name: "x0", slope: 0.0, p_value: 1.0, matters: false }]
+  caller = after_a_crash(each(Goal.all))
+  expect is_at(caller.tuner.current(), 0.35) and caller.tuner.noise() is none
+  expect caller.tuner.influences()
+    == [Influence { name: "x0", slope: 0.0, p_value: 1.0, matters: false }]
 }
 
 test "a step away from a crash doesn't depend on the unit of the noise" {
   noise = each(1e-9, 1.0, 1e9)
-  var tuner = after_repeats(:minimize, 1, noise, 0.0)
-  pair = next_pair(edit tuner)
-  expect score(edit tuner, pair, 0.0, none) == :moved
-  expect is_at(tuner.current(), 0.65) and tuner.noise() == noise
+  var caller = after_repeats(dials(1), one_pair, scores: (noise, 0.0))
+  pair = caller.pair([true])
+  expect caller.score(pair.id, 0.0, none) == :moved
+  expect is_at(caller.tuner.current(), 0.65) and caller.tuner.noise() == noise
 }
 
 fn verdict(moved: F64?, previous: F64?) -> Outcome {
-  var tuner = after_a_crash(:minimize)
-  pair = next_pair(edit tuner)
+  var caller = after_a_crash(:minimize)
+  pair = caller.pair([true])
   var reports: List<(Side, F64?)> = [(:first, moved), (:second, previous)]
   if each(true, false) { reports.reverse() }
 
-  expect report_trial(edit tuner, pair.id, reports[0].0, reports[0].1) == :recorded
-  outcome = report_trial(edit tuner, pair.id, reports[1].0, reports[1].1)
+  expect caller.report(pair.id, reports[0].0, reports[0].1) == :recorded
+  outcome = caller.report(pair.id, reports[1].0, reports[1].1)
   expect if outcome == :kept {
-    is_at(tuner.current(), 0.35)
+    is_at(caller.tuner.current(), 0.35)
   } else {
-    tuner.current().real("x0") == 0.5
+    caller.tuner.current().real("x0") == 0.5
   }
 
   outcome
@@ -94,27 +77,28 @@ test verdict {
 }
 
 test "a pair with one crash can be abandoned, and then its crash doesn't count" {
-  var tuner = after_repeats(:minimize, 1, 5.0, 5.0)
-  lost = next_pair(edit tuner)
-  expect tuner.report_crash(lost.id, :first) == :recorded
-  tuner.abandon(lost.id)
-  expect tuner.report_crash(lost.id, :second) fails :not_awaited(_)
-  replacement = next_pair(edit tuner)
-  expect score(edit tuner, replacement, 1.0, 1.0) == :stayed
+  var caller = after_repeats(dials(1), one_pair)
+  lost = caller.pair([true])
+  expect caller.report(lost.id, :first, none) == :recorded
+  caller.tuner.abandon(lost.id)
+  expect caller.report(lost.id, :second, none) fails :not_awaited(_)
+  replacement = caller.pair([true])
+  expect caller.score(replacement.id, 1.0, 1.0) == :stayed
 }
 
 test "while every trial crashes, there's always a next pair and nothing changes" {
-  var tuner = Tuner.new(dials(8), :minimize), rng = random.new(1), rounds = 0
-  start = tuner.current()
+  var caller = Caller.new(dials(8)), rng = random.new(1), rounds = 0
+  start = caller.tuner.current()
   for _ in 0..200 {
-    pair = tuner.next_pair(dials(8).map(_ => rng.chance(0.5))) else panic("no score is owed")
-    outcome = score(edit tuner, pair, none, none)
+    outcome = caller.play(1, edit rng, (_, edit _) => none)
     expect outcome is :recorded | :stayed
     if outcome == :stayed { rounds += 1 }
   }
 
   expect rounds == 23
-  expect tuner.current() == start and tuner.noise() is none and tuner.step_size() == 1.0
+  expect caller.tuner.current() == start
+    and caller.tuner.noise() is none
+    and caller.tuner.step_size() == 1.0
 }
 
 test "dials are tuned while a quarter of the trials crash" {
@@ -153,17 +137,16 @@ data Run { signs: [Bool; 2], first: u8?, second: u8? }
 
 fn Run.gap(self) -> F64? { (F64(try @first) - F64(try @second)).abs() }
 
-fn play(edit tuner: Tuner, run: Run) -> Outcome {
-  pair = tuner.next_pair(run.signs) else panic("no score is owed")
-  expect report_trial(edit tuner, pair.id, :first, run.first.map(score => F64(score))) == :recorded
-  report_trial(edit tuner, pair.id, :second, run.second.map(score => F64(score)))
+fn Run.play(self, edit caller: Caller) -> Outcome {
+  id = caller.pair(@signs).id
+  caller.score(id, @first.map(score => F64(score)), @second.map(score => F64(score)))
 }
 
 fn after_a_round(repeats: [Run], nudges: [Run]) -> Tuner {
-  var tuner = Tuner.new(dials(2), :minimize, Options { pairs_per_move: max(nudges.size, 1) })
-  for run in repeats { _ = play(edit tuner, run) }
-  for run in nudges { _ = play(edit tuner, run) }
-  tuner
+  var caller = Caller.new(dials(2), Options { pairs_per_move: max(nudges.size, 1) })
+  for run in repeats { _ = run.play(edit caller) }
+  for run in nudges { _ = run.play(edit caller) }
+  caller.tuner
 }
 
 fn median(gaps: [F64]) -> F64? { gaps.sorted_by(gap => gap).get((gaps.size - 1).floor_div(2)) }
@@ -183,26 +166,25 @@ test "the noise, slopes and p-values are those of just the pairs without a crash
   expect tuner.noise() == noise.map(gap => min(gap, limit else gap))
 }
 
-type Percent = Int where 0 <= it <= 100
-
 test "at any rate of crashes, a move that crashes is undone and a crash measures nothing" (
   seed: u32,
   rate: Percent,
   goal: Goal,
 ) {
-  var tuner = Tuner.new(dials(2), goal, Options { pairs_per_move: 2 }), rng = random.new(seed)
+  var caller = Caller.new(dials(2), Options { pairs_per_move: 2 }, goal), rng = random.new(seed)
 
   // Whether the round that's under way has had a pair without a crash.
   var has_real_pair = false
   for _ in 0..300 {
-    before = copy tuner
+    before = copy caller.tuner
     run = Run {
       signs: [rng.chance(0.5), rng.chance(0.5)],
       first: if rng.below(100) < rate { none } else { u8(rng.below(256)) },
       second: if rng.below(100) < rate { none } else { u8(rng.below(256)) },
     }
 
-    outcome = play(edit tuner, run)
+    outcome = run.play(edit caller)
+    tuner = caller.tuner
     if before.current() != before.confirmed() and run.first is none {
       expect outcome == :undone and tuner.current() == before.confirmed()
     }

@@ -2,9 +2,7 @@
 
 import knobs { Options, Setting, Tuner, Values }
 import random
-import ./helpers { Caller, dials, good_runs, squares_from, tune }
-
-fn loss(values: Values) -> F64 { squares_from(0.2, values.entries[..8]) }
+import ./helpers { Caller, dials, good_runs, loss, mean_loss, tune }
 
 fn fenced_loss(values: Values) -> F64? {
   if 0.4 <= values.real("x8") <= 0.6 { loss(values) } else { none }
@@ -53,12 +51,6 @@ fn Fence.offset(self, values: Values) -> F64 {
   }
 }
 
-// Is 0.09 at the start, and 0 when every dial is at its best.
-fn dial_loss(values: Values) -> F64 {
-  entries = values.entries.filter(entry => entry.name.starts_with("x"))
-  squares_from(0.2, entries) / F64(entries.size)
-}
-
 test "dials are tuned from settings that run, whatever crashes around them" (
   fence: Fence,
   below: Leeway,
@@ -71,11 +63,12 @@ test "dials are tuned from settings that run, whatever crashes around them" (
   order.shuffle(edit settings)
   tuner = tune(settings, 1500, seed, (values, edit rng) => {
     if not (-F64(below) <= fence.offset(values) <= F64(above)) { return none }
-    dial_loss(values) + 0.001 * rng.normal()
+    mean_loss(0.2, values) + 0.001 * rng.normal()
   })
 
+  // The loss is 0.09 at the start.
   best = tuner.confirmed()
-  expect dial_loss(best) < 0.01 and -F64(below) <= fence.offset(best) <= F64(above)
+  expect mean_loss(0.2, best) < 0.01 and -F64(below) <= fence.offset(best) <= F64(above)
 }
 
 type PairCount = Int where 0 <= it <= 600

@@ -5,11 +5,7 @@ import codec
 import crc
 import knobs { Goal, Options, Range, Scale, Setting, Side, Tuner, Value, Values }
 import random
-import ./helpers { report_trial }
-
-fn contents_of(save: Str) -> List<u8> {
-  codec.from_base64(save.split(':').list()[2]) else panic("a save's third part is base64")
-}
+import ./helpers { contents_of, report_trial }
 
 fn forged(contents: [u8]) -> Text {
   body = "knobs-save:2:{codec.base64(contents)}"

@@ -1,7 +1,12 @@
 // What the tests of whole runs share.
 
-import knobs { BadSetting, Entry, Goal, Options, Outcome, Pair, Setting, Side, Tuner, Values }
+import codec
+import knobs {
+  BadSetting, Entry, Goal, Influence, Options, Outcome, Pair, Setting, Side, Tuner, Values,
+}
 import random
+
+pub type Percent = Int where 0 <= it <= 100
 
 // Reports a score, or for none a crash.
 pub fn report_trial(edit tuner: Tuner, id: Int, side: Side, score: F64?) -> Outcome {
@@ -22,6 +27,24 @@ pub fn squares_from(best: F64, entries: [Entry]) -> F64 {
   }
 
   total
+}
+
+// How far the first eight settings, which are dials, are from their best value of 0.2.
+pub fn loss(values: Values) -> F64 { squares_from(0.2, values.entries[..8]) }
+
+// The mean of the dials' squared distances from `best`, wherever they are among the settings.
+pub fn mean_loss(best: F64, values: Values) -> F64 {
+  entries = values.entries.filter(entry => entry.name.starts_with("x"))
+  squares_from(best, entries) / F64(entries.size)
+}
+
+pub fn influence_of(tuner: Tuner, name: Str) -> Influence {
+  tuner.influences().first_where(found => found.name == name) else panic("it's listed")
+}
+
+// The bytes inside a save.
+pub fn contents_of(save: Str) -> List<u8> {
+  codec.from_base64(save.split(':').list()[2]) else panic("a save's third part is base64")
 }
 
 // Saves a tuner, and returns the one that's resumed from that text.
@@ -133,14 +156,33 @@ pub fn good_runs<E>(
   good
 }
 
-// A dial x at 0.5, whose five repeats have tied. Pairs 6 and 7 are out, and 6 has its first score.
-pub fn in_first_round(always_restarts: Bool) -> Caller {
-  settings = [Setting.real("x", 0.0, 1.0, 0.5)]
-  var caller = Caller.new(settings, Options { pairs_per_move: 2 }, :minimize, always_restarts)
+// Returns a new run whose five repeats have each had these scores. Unless it's told which, it's
+// tried both with and without a restart after every call.
+pub fn after_repeats(
+  settings: [Setting],
+  options: Options = Options {},
+  goal: Goal = :minimize,
+  scores: (F64?, F64?) = (5.0, 5.0),
+  always_restarts: Bool? = none,
+) -> Caller {
+  var caller = Caller.new(settings, options, goal, always_restarts else each(false, true))
   for _ in 0..5 {
-    expect caller.score(caller.pair([true]).id, 5.0, 5.0) == :recorded
+    pair = caller.pair(settings.map(_ => true))
+    expect pair.purpose == :repeat
+    for values in [pair.first, pair.second] {
+      expect values.entries.map(entry => entry.value) == settings.map(setting => setting.start)
+    }
+
+    expect caller.score(pair.id, scores.0, scores.1) == :recorded
   }
 
+  caller
+}
+
+// A dial x at 0.5, whose five repeats have tied. Pairs 6 and 7 are out, and 6 has its first score.
+pub fn in_first_round(always_restarts: Bool) -> Caller {
+  (settings, options) = ([Setting.real("x", 0.0, 1.0, 0.5)], Options { pairs_per_move: 2 })
+  var caller = after_repeats(settings, options, always_restarts: always_restarts)
   expect caller.pair([true]).id == 6 and caller.pair([false]).id == 7
   expect caller.report(6, :first, 6.5) == :recorded
   caller
@@ -154,8 +196,15 @@ pub fn after_first_move(always_restarts: Bool) -> Caller {
   caller
 }
 
-// A pair's purpose, and one real setting's two values to four places.
+// A pair's purpose, and one setting's two values. Real ones are given to four places.
 pub fn tried(pair: Pair?, name: Str = "x") -> Text {
   found = pair else return "none"
-  "{found.purpose.name} {found.first.real(name).to_fixed(4)} {found.second.real(name).to_fixed(4)}"
+  "{found.purpose.name} {shown(found.first, name)} {shown(found.second, name)}"
+}
+
+fn shown(values: Values, name: Str) -> Text {
+  match values.get(name) else panic("no setting is named {name}") {
+    :real(number) => number.to_fixed(4)
+    :whole(number) => "{number}"
+  }
 }

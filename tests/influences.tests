@@ -2,12 +2,7 @@
 
 import knobs { LookupError, Options, Outcome, Pair, Setting, Tuner, Values }
 import random
-import ./helpers { Caller, dials, good_runs, squares_from }
-
-fn slope_of(caller: Caller, name: Str) -> F64 {
-  found = caller.tuner.influences().first_where(found => found.name == name)
-  found?.slope else panic("it's listed")
-}
+import ./helpers { Caller, dials, good_runs, influence_of, loss }
 
 // Scores each trial as -x0, except that one pair's first trial may score 1e9.
 fn descend(edit caller: Caller, pairs: Int, wild_id: Int? = none) -> Outcome {
@@ -25,19 +20,18 @@ fn one_dial() -> Caller { Caller.new(dials(1), always_restarts: each(false, true
 
 test "a slope is what its pairs measured once the bounds are widened" {
   var caller = one_dial()
-  expect descend(edit caller, 32) == :kept and slope_of(caller, "x0").is_near(-1.0, 1e-12)
+  expect descend(edit caller, 32) == :kept
+    and influence_of(caller.tuner, "x0").slope.is_near(-1.0, 1e-12)
   caller.revise([Setting.real("x0", 0.0, 100.0, 0.5)])
   _ = descend(edit caller, 8)
-  expect slope_of(caller, "x0").is_near(-100.0, 1e-9)
+  expect influence_of(caller.tuner, "x0").slope.is_near(-100.0, 1e-9)
 }
 
 test "one wild score doesn't swamp a slope" {
   var caller = one_dial()
   _ = descend(edit caller, 32, wild_id: 18)
-  expect -1.5 <= slope_of(caller, "x0") <= -0.5
+  expect -1.5 <= influence_of(caller.tuner, "x0").slope <= -0.5
 }
-
-fn loss(values: Values) -> F64 { squares_from(0.2, values.entries[..8]) }
 
 test "a new switch shows its worth after its first round" {
   set_time_limit(120s)
@@ -54,7 +48,7 @@ test "a new switch shows its worth after its first round" {
         caller.run(1, 0.01, edit rng, values => loss(values) + 5.0 * F64(values.whole("on")))
     }
 
-    slope_of(caller, "on").is_near(5.0, 0.5)
+    influence_of(caller.tuner, "on").slope.is_near(5.0, 0.5)
   })
 
   expect good >= 18
@@ -69,7 +63,7 @@ test "a switch that's often held shows its worth" {
       edit rng,
       values => loss(values) + 100.0 * F64(1 - values.whole("on")),
     )
-    slope_of(caller, "on").is_near(-100.0, 2.0)
+    influence_of(caller.tuner, "on").slope.is_near(-100.0, 2.0)
   })
 
   expect good >= 18
@@ -122,7 +116,7 @@ test "pairs that agree give their slope, whatever the gaps were before and howev
       (slope * pair.first.real("x0"), slope * pair.second.real("x0"))
     })
 
-    expect slope_of(caller, "x0").is_near(slope, 1e-9 * slope)
+    expect influence_of(caller.tuner, "x0").slope.is_near(slope, 1e-9 * slope)
   }
 }
 
@@ -155,12 +149,12 @@ test "one wild score among eight nudges counts as at most three, even if others 
 
   // It takes the place of one true gap, and counts as three from when nudges were up to 6.2%
   // longer.
-  expect slope_of(caller, "x0").is_near(slope, 4.2 * slope / F64(pairs))
+  expect influence_of(caller.tuner, "x0").slope.is_near(slope, 4.2 * slope / F64(pairs))
 }
 
 test "one wild score among ties doesn't give a slope" {
   var caller = one_dial()
   for _ in 0..each(0, 3) { play_round(edit caller, (_, _) => (1.0, 1.0)) }
   play_round(edit caller, (_, nudge) => (if nudge == 2 { 1e9 } else { 1.0 }, 1.0))
-  expect slope_of(caller, "x0") == 0.0
+  expect influence_of(caller.tuner, "x0").slope == 0.0
 }

@@ -2,7 +2,7 @@
 
 import knobs { BadSetting, Options, Outcome, Pair, ReviseError, Scale, Setting, Tuner, Values }
 import random
-import ./helpers { Caller, dials, good_runs, squares_from }
+import ./helpers { Caller, after_repeats, dials, good_runs, squares_from, tried }
 
 fn block(
   low: Int = 4096,
@@ -14,11 +14,6 @@ fn block(
   Setting.whole("block", low, 131072, start, scale, nudge, multiple_of)
 }
 
-// A pair's purpose, and its two values of block.
-fn tried(pair: Pair) -> Text {
-  "{pair.purpose.name} {pair.first.whole("block")} {pair.second.whole("block")}"
-}
-
 fn current(caller: Caller) -> Int { caller.tuner.current().whole("block") }
 
 // The slope and the p-value.
@@ -27,42 +22,29 @@ fn evidence(caller: Caller) -> Text {
   "{found.slope.to_fixed(4)} {found.p_value.to_fixed(4)}"
 }
 
-// A run of one setting, whose five repeats have tied.
-fn after_repeats(setting: Setting, options: Options = Options {}) -> Caller {
-  tuner = Tuner.new([setting], :minimize, options)
-  var caller = Caller { tuner, always_restarts: each(false, true) }
-  for _ in 0..5 {
-    pair = caller.pair([true])
-    expect tried(pair) == "repeat {setting.start} {setting.start}"
-    expect caller.score(pair.id, 5.0, 5.0) == :recorded
-  }
-
-  caller
-}
-
 // Plays a round of two nudges, whose lower trials win.
 fn push_down(edit caller: Caller, trials: Str) -> Outcome {
   (a, b) = (caller.pair([true]), caller.pair([true]))
-  expect tried(a) == trials and tried(b) == trials
+  expect tried(a, "block") == trials and tried(b, "block") == trials
   expect caller.score(a.id, 6.5, 3.5) == :recorded
   caller.score(b.id, 6.5, 3.5)
 }
 
 // Block has moved to 12288, and pair 8 is out to confirm that.
 fn in_confirmation() -> Caller {
-  var caller = after_repeats(block(), Options { pairs_per_move: 2 })
+  var caller = after_repeats([block()], Options { pairs_per_move: 2 })
   expect push_down(edit caller, "nudge 53248 12288") == :moved
   expect current(caller) == 12288 and evidence(caller) == "9.3000 0.8892"
   pair = caller.pair([true])
-  expect pair.id == 8 and tried(pair) == "confirm 12288 32768"
+  expect pair.id == 8 and tried(pair, "block") == "confirm 12288 32768"
   caller
 }
 
 fn first_nudge(setting: Setting) -> Text {
-  var caller = after_repeats(setting)
+  var caller = after_repeats([setting])
   pair = caller.pair([true])
   expect pair.id == 6
-  tried(pair)
+  tried(pair, "block")
 }
 
 test "a nudge goes to the nearest multiple, on either scale" {
@@ -82,7 +64,7 @@ test "a move goes to a multiple, and can be undone" {
 }
 
 test "steps that are too small to reach another multiple add up" {
-  var caller = after_repeats(block(), Options { pairs_per_move: 2, step_size: 0.06 })
+  var caller = after_repeats([block()], Options { pairs_per_move: 2, step_size: 0.06 })
   expect push_down(edit caller, "nudge 53248 12288") == :stayed and current(caller) == 32768
   expect push_down(edit caller, "nudge 49152 12288") == :moved and current(caller) == 28672
 }
@@ -90,7 +72,7 @@ test "steps that are too small to reach another multiple add up" {
 // The range is 58 wide, though its multiples are only 40 apart.
 test "a nudge and a slope go by the declared range, even if its bounds aren't multiples" {
   setting = Setting.whole("block", -29, 29, 0, nudge: 0.3, multiple_of: 10)
-  var caller = after_repeats(setting, Options { pairs_per_move: 2 })
+  var caller = after_repeats([setting], Options { pairs_per_move: 2 })
   expect push_down(edit caller, "nudge 20 -20") == :moved and current(caller) == -20
   expect evidence(caller) == "4.3500 0.8892"
 }
@@ -120,21 +102,21 @@ test "a new multiple_of counts as a new scale" {
   var caller = after_kept_move()
   caller.revise([block(multiple_of: 512)])
   expect current(caller) == 12288 and evidence(caller) == "0.0000 1.0000"
-  expect tried(caller.pair([true])) == "nudge 20480 4096"
+  expect tried(caller.pair([true]), "block") == "nudge 20480 4096"
 }
 
 test "a new multiple_of is what the trials are rounded to" {
   var caller = after_kept_move()
   caller.revise([block(nudge: 0.05, multiple_of: 512)])
-  expect tried(caller.pair([true])) == "nudge 18432 6144"
+  expect tried(caller.pair([true]), "block") == "nudge 18432 6144"
 }
 
 test "a new multiple_of drops the steps that had added up, and the same one keeps them" {
-  var caller = after_repeats(block(), Options { pairs_per_move: 2, step_size: 0.06 })
+  var caller = after_repeats([block()], Options { pairs_per_move: 2, step_size: 0.06 })
   expect push_down(edit caller, "nudge 53248 12288") == :stayed
   (multiple_of, trials) = each((4096, "nudge 32768 28672"), (2048, "nudge 34816 32768"))
   caller.revise([block(nudge: 0.001, multiple_of: multiple_of)])
-  expect tried(caller.pair([true])) == trials
+  expect tried(caller.pair([true]), "block") == trials
 }
 
 test "a value outside its new bounds goes to the nearest multiple within them" {
@@ -149,7 +131,7 @@ test "a value outside its new bounds goes to the nearest multiple within them" {
   )
 
   caller.revise([setting])
-  expect current(caller) == value and tried(caller.pair([true])) == trials
+  expect current(caller) == value and tried(caller.pair([true]), "block") == trials
 }
 
 test "a revision is refused if a value that it would keep isn't a multiple" {
@@ -162,7 +144,7 @@ test "a revision is refused if a value that it would keep isn't a multiple" {
   expect caller.tuner.save() == before and evidence(caller) == "9.3000 0.8892"
 
   pair = caller.pair([true])
-  expect pair.id == 9 and tried(pair) == "nudge 20480 4096"
+  expect pair.id == 9 and tried(pair, "block") == "nudge 20480 4096"
   expect caller.revise([each(coarse, block(multiple_of: 512))]) fails :not_between_rounds
   caller.revise([block(start: 4096)])
 }

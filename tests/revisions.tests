@@ -4,7 +4,9 @@ import knobs {
   Influence, LookupError, Options, Outcome, ReviseError, Scale, Setting, Tuner, Values,
 }
 import random
-import ./helpers { Caller, after_first_move, dials, good_runs, in_first_round, squares_from, tried }
+import ./helpers {
+  Caller, after_first_move, dials, good_runs, in_first_round, influence_of, squares_from, tried,
+}
 
 fn dial(name: Str, start: F64 = 0.5, nudge: F64 = 0.15) -> Setting {
   Setting.real(name, 0.0, 1.0, start, nudge: nudge)
@@ -18,10 +20,6 @@ fn after_kept_move() -> Caller {
 }
 
 fn value_of(caller: Caller, name: Str) -> F64 { caller.tuner.current().real(name) }
-
-fn influence_of(caller: Caller, name: Str) -> Influence {
-  caller.tuner.influences().first_where(found => found.name == name) else panic("it's listed")
-}
 
 fn no_influence(name: Str) -> Influence {
   Influence { name, slope: 0.0, p_value: 1.0, matters: false }
@@ -43,10 +41,10 @@ test "while a move awaits confirmation, only a revision of starts is accepted" {
 
 test "a new setting begins at its start, and an old one goes on with its new nudge" {
   var caller = after_kept_move()
-  (x, influence) = (value_of(caller, "x"), influence_of(caller, "x"))
+  (x, influence) = (value_of(caller, "x"), influence_of(caller.tuner, "x"))
   caller.revise([dial("y", start: 0.2), dial("x", start: 0.9, nudge: 0.1)])
-  expect value_of(caller, "y") == 0.2 and influence_of(caller, "y") == no_influence("y")
-  expect value_of(caller, "x") == x and influence_of(caller, "x") == influence
+  expect value_of(caller, "y") == 0.2 and influence_of(caller.tuner, "y") == no_influence("y")
+  expect value_of(caller, "x") == x and influence_of(caller.tuner, "x") == influence
   expect influence.slope.is_near(10.0, 1e-12) and influence.p_value.to_fixed(4) == "0.8892"
   expect caller.tuner.noise() == 0.0 and caller.tuner.step_size().to_fixed(4) == "0.9711"
 
@@ -72,7 +70,7 @@ test "with new bounds, a setting keeps its value or takes the nearer bound, and 
   )
 
   caller.revise([Setting.real("x", low, high, each(low, high))])
-  expect value_of(caller, "x") == value and influence_of(caller, "x") == no_influence("x")
+  expect value_of(caller, "x") == value and influence_of(caller.tuner, "x") == no_influence("x")
   pair = caller.pair([true])
   expect tried(pair) == trials
   if low == high {
@@ -95,7 +93,7 @@ test "a setting can't change its kind or be declared twice, in a round or betwee
 test "new options apply from the next round, shrunk by the same factors" {
   var caller = after_kept_move()
   caller.revise([dial("x")], Options { pairs_per_move: 3, step_size: 2.0 })
-  expect influence_of(caller, "x").slope.is_near(10.0, 1e-12)
+  expect influence_of(caller.tuner, "x").slope.is_near(10.0, 1e-12)
   expect caller.tuner.step_size().to_fixed(4) == "1.9421"
 
   // Options that are left out stay as they are.
@@ -143,7 +141,7 @@ test "a name that's left out is new when it comes back, even as another kind" {
   setting = each(dial("x", start: 0.9), Setting.whole("x", 0, 9, 7))
   caller.revise([setting])
   expect caller.tuner.current().get("x") == setting.start
-  expect influence_of(caller, "x") == no_influence("x")
+  expect influence_of(caller.tuner, "x") == no_influence("x")
 }
 
 // Plays a round of one nudge, whose upper trial wins.
@@ -164,7 +162,7 @@ test "a whole setting's small steps are kept with its bounds and scale, and drop
   (high, scale, reached) = each((2, Scale.linear, 2), (2, Scale.log, 1), (3, Scale.linear, 1))
   caller.revise([Setting.whole("n", 1, high, 2, scale, nudge: 0.01)])
   expect caller.tuner.current().whole("n") == 1
-  expect (influence_of(caller, "n") == no_influence("n")) == (reached == 1)
+  expect (influence_of(caller.tuner, "n") == no_influence("n")) == (reached == 1)
   push_up(edit caller)
   expect caller.tuner.current().whole("n") == reached
 }

@@ -5,7 +5,7 @@ import knobs {
   Values,
 }
 import random
-import ./helpers { report_trial, restarted }
+import ./helpers { Percent, report_trial, restarted }
 
 fn awkward_settings() -> List<Setting> {
   [
@@ -148,8 +148,6 @@ fn view(tuner: Tuner) -> View {
   influences = tuner.influences()
   View { current: tuner.current(), confirmed: tuner.confirmed(), influences, held: tuner.held() }
 }
-
-type Percent = Int where 0 <= it <= 100
 
 test "the rules hold through crashes, and late, repeated, lost and absurd scores" (
   seed: u32,

@@ -2,7 +2,7 @@
 
 import knobs { Setting, Value, Values }
 import random
-import ./helpers { dials, good_runs, squares_from, tune }
+import ./helpers { dials, good_runs, mean_loss, squares_from, tune }
 
 // Is lowest at 8, where it's 16. It's much steeper below that, so a nudge from 8 points up.
 fn lopsided(number: Int) -> F64 { 64.0 / F64(number) + F64(number) }
@@ -59,12 +59,6 @@ fn Culprit.cost(self, value: Value) -> F64 {
   }
 }
 
-// Is 0.36 at the start, and 0 when every dial is at its best.
-fn dial_loss(values: Values) -> F64 {
-  entries = values.entries.filter(entry => entry.name.starts_with("x"))
-  squares_from(0.8, entries) / F64(entries.size)
-}
-
 test "dials are tuned beside a few lopsided settings of any kind, wherever they're declared" (
   culprits: Culprits,
   count: DialCount,
@@ -75,7 +69,7 @@ test "dials are tuned beside a few lopsided settings of any kind, wherever they'
   order.shuffle(edit settings)
 
   tuner = tune(settings, 3000, seed, (values, edit rng) => {
-    var cost = dial_loss(values) + 0.001 * rng.normal()
+    var cost = mean_loss(0.8, values) + 0.001 * rng.normal()
     for i, culprit in culprits {
       cost += culprit.cost(values.get("culprit{i}") else panic("every setting has a value"))
     }
@@ -83,5 +77,6 @@ test "dials are tuned beside a few lopsided settings of any kind, wherever they'
     cost
   })
 
-  expect dial_loss(tuner.confirmed()) < 0.05
+  // The loss is 0.36 at the start.
+  expect mean_loss(0.8, tuner.confirmed()) < 0.05
 }

@@ -3,9 +3,7 @@
 
 import knobs { Setting, Tuner, Values }
 import random
-import ./helpers { Caller, dials, good_runs, squares_from, tune }
-
-fn loss(values: Values) -> F64 { squares_from(0.2, values.entries[..8]) }
+import ./helpers { Caller, dials, good_runs, loss, tune }
 
 fn beside_switch(start: Int) -> List<Setting> {
   dials(8, start: 0.2) + [Setting.whole("on", 0, 1, start)]
