@@ -61,6 +61,44 @@ fn run_in(save: Str) -> Run {
 
 expect Tuner.resume(real_save(15)).held().size == 1
 
+type Forgery =
+  | start_outside_bounds
+  | start_of_wrong_kind
+  | bad_range
+  | bad_nudge
+  | shared_name
+  | tally_of_another_name
+  | position_outside_bounds
+  | extra_position
+  | move_during_a_round
+  | bad_nudge_gap
+  | bad_repeat_gap
+  | too_many_repeat_gaps
+  | bad_squares
+  | bad_rise
+  | bad_slope
+  | bad_evidence
+  | bad_pair_count
+  | every_setting_held
+  | bad_pull
+  | bad_undone_count
+  | bad_round_count
+  | bad_age
+  | hold_after_a_release
+  | too_many_nudges
+  | bad_next_id
+  | full_round_not_ended
+  | score_not_finite
+  | misplaced_plan
+  | id_below_one
+  | ids_out_of_order
+  | no_settings
+  | real_with_multiple_of
+  | bad_multiple_of
+  | position_below_first_multiple
+  | bad_halvings
+  | move_not_finite
+
 test "a forged run that breaks a rule, or has a number out of range, is refused" {
   // Rounds 1 and 2 are over, and pairs 12 and 13 are the next one's nudges.
   save = real_save(12)
@@ -69,54 +107,56 @@ test "a forged run that breaks a rule, or has a number out of range, is refused"
 
   edit search = run.search
   bad = each(F64.nan(), F64.infinity(), -F64.infinity())
-  match each(0..36) {
-    0 => search.settings[0].start = :real(each(bad, 2.0))
-    1 => search.settings[1].start = :real(8.5)
-    2 => search.settings[0].range = each(Range.real(0.01, bad), :real(0.0, 1.0), :real(1.0, 0.01))
-    3 => search.settings[0].nudge = each(bad, 0.0, 2.0)
-    4 => {
+  match each(Forgery.all) {
+    :start_outside_bounds => search.settings[0].start = :real(each(bad, 2.0))
+    :start_of_wrong_kind => search.settings[1].start = :real(8.5)
+    :bad_range =>
+      search.settings[0].range = each(Range.real(0.01, bad), :real(0.0, 1.0), :real(1.0, 0.01))
+    :bad_nudge => search.settings[0].nudge = each(bad, 0.0, 2.0)
+    :shared_name => {
       search.settings[1].name = "x"
       search.evidence.tallies[1].name = "x"
     }
-    5 => search.evidence.tallies[1].name = "u"
-    6 => search.point.positions[each(0, 1)] = each(bad, 0.9, -0.9)
-    7 => search.point.positions.push(0.0)
-    8 => search.move = search.point
-    9 => search.spread.nudge_gaps[0] = each(bad, 0.0, -1.0)
-    10 => search.spread.repeat_gaps[0] = each(bad, -1.0)
-    11 => search.spread.repeat_gaps.grow_to(10, 1.0)
-    12 => search.evidence.tallies[0].squares = each(bad, -5.0)
-    13 => search.evidence.tallies[0].rise = bad
-    14 => search.evidence.tallies[0].slope = bad
-    15 => search.evidence.tallies[0].peak_log_evidence = each(F64.nan(), -1.0)
-    16 => search.evidence.tallies[0].pairs = each(-1, 1 << 56)
-    17 => search.stall.held = [true, true]
-    18 => search.stall.pulls[0] = bad
-    19 => search.stall.undone = each(-1, Int.max_value())
-    20 => search.rounds = each(-1, 0, 1 << 56)
-    21 => search.age = each(-20, Int.max_value())
-    22 => {
+    :tally_of_another_name => search.evidence.tallies[1].name = "u"
+    :position_outside_bounds => search.point.positions[each(0, 1)] = each(bad, 0.9, -0.9)
+    :extra_position => search.point.positions.push(0.0)
+    :move_during_a_round => search.move = search.point
+    :bad_nudge_gap => search.spread.nudge_gaps[0] = each(bad, 0.0, -1.0)
+    :bad_repeat_gap => search.spread.repeat_gaps[0] = each(bad, -1.0)
+    :too_many_repeat_gaps => search.spread.repeat_gaps.grow_to(10, 1.0)
+    :bad_squares => search.evidence.tallies[0].squares = each(bad, -5.0)
+    :bad_rise => search.evidence.tallies[0].rise = bad
+    :bad_slope => search.evidence.tallies[0].slope = bad
+    :bad_evidence => search.evidence.tallies[0].peak_log_evidence = each(F64.nan(), -1.0)
+    :bad_pair_count => search.evidence.tallies[0].pairs = each(-1, 1 << 56)
+    :every_setting_held => search.stall.held = [true, true]
+    :bad_pull => search.stall.pulls[0] = bad
+    :bad_undone_count => search.stall.undone = each(-1, Int.max_value())
+    :bad_round_count => search.rounds = each(-1, 0, 1 << 56)
+    :bad_age => search.age = each(-20, Int.max_value())
+    :hold_after_a_release => {
       search.rounds = 20
       search.stall.held[0] = true
       run.ledger.next_id = 100
     }
-    23 => search.options.pairs_per_move = 1
-    24 => run.ledger.next_id = each(13, (1 << 55) + 1, 1 << 56)
-    25 => run.ledger.slots[13].second = :real(1.0)
-    26 => run.ledger.slots[13].first = :real(bad)
-    27 => run.ledger.slots[13].plan = each(Plan.repeat, :confirm, :nudge([true]))
-    28 => run.ledger.slots = Map.of_pairs([(0, run.ledger.slots[13])])
-    29 => run.ledger.slots = Map.of_pairs([(13, run.ledger.slots[13]), (12, run.ledger.slots[12])])
-    30 => search.settings.clear()
-    31 => search.settings[0].multiple_of = each(0, 2)
-    32 => search.settings[1].multiple_of = each(Int.min_value(), -1, 0, 3)
-    33 => {
+    :too_many_nudges => search.options.pairs_per_move = 1
+    :bad_next_id => run.ledger.next_id = each(13, (1 << 55) + 1, 1 << 56)
+    :full_round_not_ended => run.ledger.slots[13].second = :real(1.0)
+    :score_not_finite => run.ledger.slots[13].first = :real(bad)
+    :misplaced_plan => run.ledger.slots[13].plan = each(Plan.repeat, :confirm, :nudge([true]))
+    :id_below_one => run.ledger.slots = Map.of_pairs([(0, run.ledger.slots[13])])
+    :ids_out_of_order =>
+      run.ledger.slots = Map.of_pairs([(13, run.ledger.slots[13]), (12, run.ledger.slots[12])])
+    :no_settings => search.settings.clear()
+    :real_with_multiple_of => search.settings[0].multiple_of = each(0, 2)
+    :bad_multiple_of => search.settings[1].multiple_of = each(Int.min_value(), -1, 0, 3)
+    :position_below_first_multiple => {
       // This is 2, which is within the bounds but below their first multiple.
       search.settings[1].multiple_of = 4
       search.point.positions[1] = -6.0 / 31.0
     }
-    34 => search.stall.halvings = each(-1, 6, Int.min_value())
-    else => {
+    :bad_halvings => search.stall.halvings = each(-1, 6, Int.min_value())
+    :move_not_finite => {
       run = run_in(real_save(13))
       expect run.search.move is not none
       run.search.move = Point { positions: [bad, 0.0] }
