@@ -2,7 +2,18 @@
 
 import knobs { Options, Setting, Tuner, Values }
 import random
-import ./helpers { Caller, dials, good_runs, squares_from }
+import ./helpers { Caller, after_repeats, dials, good_runs, one_pair, squares_from, tried }
+
+test "on a log scale, a nudge near a bound is shortened by its factor" {
+  (start, trials) = each(
+    (2.0, "nudge 4.0000 1.0000"),
+    (5000.0, "nudge 10000.0000 2500.0000"),
+    (1.2, "nudge 1.6950 1.0000"),
+  )
+
+  var caller = after_repeats([Setting.real("x", 1.0, 10000.0, start, :log)], one_pair)
+  expect tried(caller.pair([true])) == trials
+}
 
 test "a dial is tuned to a best value near either bound" {
   set_time_limit(120s)

@@ -2,9 +2,9 @@
 
 import knobs { Goal, Influence, Options, Outcome, Pair, Side, Tuner, Values }
 import random
-import ./helpers { Caller, Percent, after_repeats, dials, good_runs, influence_of, squares_from }
-
-const one_pair = Options { pairs_per_move: 1 }
+import ./helpers {
+  Caller, Percent, after_repeats, dials, good_runs, influence_of, one_pair, squares_from,
+}
 
 fn is_at(values: Values, wanted: F64) -> Bool { values.real("x0").is_near(wanted, 1e-12) }
 

@@ -2,7 +2,7 @@
 
 import knobs { Options, Setting, Tuner, Values }
 import random
-import ./helpers { Caller, dials, good_runs, loss, mean_loss, tune }
+import ./helpers { Caller, after_repeats, dials, good_runs, loss, mean_loss, one_pair, tried, tune }
 
 fn fenced_loss(values: Values) -> F64? {
   if 0.4 <= values.real("x8") <= 0.6 { loss(values) } else { none }
@@ -115,8 +115,7 @@ fn share_tried(edit caller: Caller, first: F64?, second: F64?) -> F64 {
 }
 
 test "nudges are halved from a crash on both sides until one runs, and then doubled back" {
-  options = Options { pairs_per_move: 1 }
-  var caller = Caller.new(dials(1), options, always_restarts: each(false, true))
+  var caller = Caller.new(dials(1), one_pair, always_restarts: each(false, true))
   rounds: List<(F64?, F64?, F64)> = [
     (none, 1.0, 1.0),
     (none, none, 1.0),
@@ -138,4 +137,45 @@ test "nudges are halved from a crash on both sides until one runs, and then doub
   expect share_tried(edit caller, none, none).is_near(1.0, 1e-9)
   caller.revise(dials(1), Options { pairs_per_move: 1, tolerance: 1.0 })
   expect share_tried(edit caller, none, none).is_near(1.0, 1e-9)
+}
+
+// Plays a round of one nudge whose trials both crash, and returns what it tried.
+fn crash_both_sides(edit caller: Caller) -> Text {
+  var pair = caller.pair([true])
+  if pair.purpose == :repeat {
+    expect caller.score(pair.id, 5.0, 5.0) == :recorded
+    pair = caller.pair([true])
+  }
+
+  expect caller.score(pair.id, none, none) == :stayed
+  tried(pair)
+}
+
+test "a whole setting's nudges are halved until they try two neighbors" {
+  var caller = after_repeats([Setting.whole("x", 0, 96, 48)], one_pair)
+  for trials in ["62 34", "55 41", "52 44", "50 46", "49 47", "49 48", "49 48"] {
+    expect crash_both_sides(edit caller) == "nudge {trials}"
+  }
+}
+
+test "near a bound, a halving only shows once it's shorter than the way to the bound" {
+  var caller = after_repeats([Setting.real("x", 0.0, 1.0, 0.05)], one_pair)
+  for trials in ["0.1000 0.0000", "0.1000 0.0000", "0.0875 0.0125"] {
+    expect crash_both_sides(edit caller) == "nudge {trials}"
+  }
+
+  pair = caller.pair([true])
+  expect pair.first.real("x").is_near(0.06875, 1e-12)
+  expect pair.second.real("x").is_near(0.03125, 1e-12)
+}
+
+test "two crashes in a repeat or a confirmation don't begin a halving" {
+  var caller = after_repeats(dials(1), one_pair, scores: (none, none))
+  expect tried(caller.pair([true]), "x0") == "nudge 0.6500 0.3500"
+  expect caller.score(6, none, 5.0) == :moved
+  expect caller.pair([true]).purpose == :confirm and caller.score(7, none, none) == :undone
+
+  pair = caller.pair([true])
+  expect pair.id == 8 and tried(pair, "x0") == "nudge 0.6473 0.3527"
+  expect caller.tuner.noise() is none
 }

@@ -8,6 +8,8 @@ import random
 
 pub type Percent = Int where 0 <= it <= 100
 
+pub const one_pair = Options { pairs_per_move: 1 }
+
 // Reports a score, or for none a crash.
 pub fn report_trial(edit tuner: Tuner, id: Int, side: Side, score: F64?) -> Outcome {
   if score is some(real) { tuner.report(id, side, real) } else { tuner.report_crash(id, side) }

@@ -2,7 +2,7 @@
 
 import knobs { LookupError, Options, Outcome, Pair, Setting, Tuner, Values }
 import random
-import ./helpers { Caller, dials, good_runs, influence_of, loss }
+import ./helpers { Caller, after_repeats, dials, good_runs, influence_of, loss }
 
 // Scores each trial as -x0, except that one pair's first trial may score 1e9.
 fn descend(edit caller: Caller, pairs: Int, wild_id: Int? = none) -> Outcome {
@@ -31,6 +31,21 @@ test "one wild score doesn't swamp a slope" {
   var caller = one_dial()
   _ = descend(edit caller, 32, wild_id: 18)
   expect -1.5 <= influence_of(caller.tuner, "x0").slope <= -0.5
+}
+
+// The slope after a first round whose first nudge scores 3000 and 0. Each of the others scores
+// `first` and 0.35.
+fn slope_after_wild_start(pairs_per_move: Int, first: F64?) -> Text {
+  var caller = after_repeats(dials(1), Options { pairs_per_move })
+  _ = caller.score(caller.pair([true]).id, 3000.0, 0.0)
+  for _ in 1..pairs_per_move { _ = caller.score(caller.pair([true]).id, first, 0.35) }
+  influence_of(caller.tuner, "x0").slope.to_fixed(4)
+}
+
+test "a setting's first pair counts in full in its slope only if it stands alone" {
+  expect slope_after_wild_start(1, 0.65) == "10000.0000"
+  expect slope_after_wild_start(8, 0.65) == "1.2500"
+  expect slope_after_wild_start(8, none) == "10000.0000"
 }
 
 test "a new switch shows its worth after its first round" {

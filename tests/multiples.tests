@@ -2,7 +2,7 @@
 
 import knobs { BadSetting, Options, Outcome, Pair, ReviseError, Scale, Setting, Tuner, Values }
 import random
-import ./helpers { Caller, after_repeats, dials, good_runs, squares_from, tried }
+import ./helpers { Caller, after_repeats, dials, good_runs, influence_of, squares_from, tried }
 
 fn block(
   low: Int = 4096,
@@ -75,6 +75,22 @@ test "a nudge and a slope go by the declared range, even if its bounds aren't mu
   var caller = after_repeats([setting], Options { pairs_per_move: 2 })
   expect push_down(edit caller, "nudge 20 -20") == :moved and current(caller) == -20
   expect evidence(caller) == "4.3500 0.8892"
+}
+
+test "a setting that presses on its last multiple is held, though that's short of its bound" {
+  pages = Setting.whole("pages", 1, 99, 96, multiple_of: 16)
+  var caller = after_repeats([pages] + dials(1), Options { pairs_per_move: 2 })
+  (a, b) = (caller.pair([true, true]), caller.pair([true, false]))
+  expect tried(a, "pages") == "nudge 96 80" and tried(b, "pages") == "nudge 96 80"
+  expect caller.score(6, -96.0, -80.0) == :recorded and caller.score(7, -96.0, -80.0) == :stayed
+
+  expect caller.tuner.held() == ["pages"]
+  expect influence_of(caller.tuner, "pages").slope.is_near(-98.0, 1e-9)
+  expect influence_of(caller.tuner, "x0").slope == 0.0
+
+  pair = caller.pair([true, true])
+  expect pair.id == 8 and tried(pair, "pages") == "nudge 96 96"
+  expect tried(pair, "x0") == "nudge 0.6493 0.3507"
 }
 
 test "a declaration is refused if multiple_of is below 1, or its start isn't a multiple" {

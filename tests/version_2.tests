@@ -24,3 +24,7 @@ test "a version 2 save, with halved nudges, a held switch and a pair near a boun
       == "x=0.17463132363538006 y=0.1 on=1, x=0.025368676364619945 y=0 on=1"
   expect tuner.report(10, :second, 2.0) == :recorded
 }
+
+test "a version 2 save that's resumed and saved again has the same text" {
+  expect Tuner.resume(with_halving).save() == with_halving
+}
