@@ -1,7 +1,7 @@
 // Where all the settings stand, the opposite nudges around them, and moves from there.
 
 import bytes { Bytes }
-import ./setting { Setting, Value }
+import ./setting { End, Setting, Value }
 import ./values { Entry, Values }
 
 // A whole setting's position can lie between two values, so that small steps add up.
@@ -33,7 +33,7 @@ pub fn Point.revised(self, kept: [Int?]) -> Point {
   Point { positions: kept.map(source => if source is some(at) { @positions[at] } else { 0.0 }) }
 }
 
-// Whether every position is within its bounds. The margin lets a save outlive a change in how a
+// Whether every position is between its ends. The margin lets a save outlive a change in how a
 // logarithm is rounded.
 pub fn Point.is_in_range(self, settings: [Setting]) -> Bool {
   proved require @fits(settings)
@@ -103,7 +103,7 @@ pub fn Point.widths(self, settings: [Setting], held: [Bool], reach: F64) -> List
   List.filled_by(settings.size, i => bracket(settings[i], @positions[i], held[i], reach).width)
 }
 
-// Adds a step to each position, and stops at the bounds.
+// Adds a step to each position, and stops at the ends.
 pub fn Point.moved(self, settings: [Setting], steps: [F64]) -> Point {
   proved require @fits(settings), steps.size == settings.size
   claim result.fits(settings)
@@ -112,25 +112,28 @@ pub fn Point.moved(self, settings: [Setting], steps: [F64]) -> Point {
   Point { positions }
 }
 
-// Says whether each setting's step is toward a bound that it's already at.
+// Says whether each setting's step is toward an end that it's already at.
 pub fn Point.pressing(self, settings: [Setting], steps: [F64]) -> List<Bool> {
   proved require @fits(settings), steps.size == settings.size
   claim result.size == settings.size
 
-  List.filled_by(
-    settings.size,
-    i => steps[i] != 0.0 and settings[i].is_at_end(@positions[i], steps[i] > 0.0),
-  )
+  List.filled_by(settings.size, i => {
+    ahead: End = if steps[i] > 0.0 { :high } else { :low }
+    steps[i] != 0.0 and settings[i].is_at(@positions[i], ahead)
+  })
 }
 
-// Says whether a move takes each setting away from a bound, but too little to change its value.
+// Says whether a move takes each setting away from an end, but too little to change its value.
 pub fn Point.leaving(self, settings: [Setting], move: Point) -> List<Bool> {
   proved require @fits(settings), move.fits(settings)
   claim result.size == settings.size
 
   List.filled_by(settings.size, i => {
     (from, to) = (@positions[i], move.positions[i])
-    to != from and settings[i].is_at_end(to, is_high: to < from)
+
+    // Only a step down can leave the high end, and only a step up can leave the low one.
+    behind: End = if to < from { :high } else { :low }
+    to != from and settings[i].is_at(to, behind)
   })
 }
 
