@@ -375,7 +375,7 @@ pub fn Tuner.abandon(edit self, id: Int) fails ReportError {
 // Goes on with a whole new list of declarations, matched to the old by name, and with new options
 // if they're given. It has to be called between rounds, unless nothing differs but starts.
 pub fn Tuner.revise(edit self, settings: [Setting], options: Options? = none) fails ReviseError {
-  spec is_unchanged = setting.match_but_for_starts(old @search.settings, settings)
+  spec is_unchanged = revision.match_but_for_starts(old @search.settings, settings)
     and (options is none or options == old @search.options)
   spec is_between_rounds = old @search.move is none and old @ledger.slots.size == 0
 
@@ -388,14 +388,14 @@ pub fn Tuner.revise(edit self, settings: [Setting], options: Options? = none) fa
 
   claim if fails or is_unchanged { identical(self, old self) }
   claim if succeeds {
-    setting.match_but_for_starts(@search.settings, settings)
+    revision.match_but_for_starts(@search.settings, settings)
       and @search.options == (options else old @search.options)
   }
 
   claim identical(@ledger, old @ledger) and @search.has_progress_of(old @search)
   claim if succeeds and not is_unchanged {
-    @search.has_values_from(old @search, settings)
-      and @search.has_evidence_from(old @search)
+    revision.has_values_from(@search, old @search, settings)
+      and revision.has_evidence_from(@search, old @search)
       and not @search.stall.holds_any()
       and @search.stall.undone == 0
   }
@@ -418,7 +418,7 @@ pub fn Tuner.revise(edit self, settings: [Setting], options: Options? = none) fa
   }
 
   if @search.move is not none or not @ledger.slots.is_empty() { fail :not_between_rounds }
-  @search.revise(settings, sources, chosen)
+  revision.apply(edit @search, settings, sources, chosen)
 }
 
 // Whether a trial has been handed out and still needs its score.

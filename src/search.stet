@@ -5,7 +5,6 @@ import bytes { Bytes }
 import ./influence { Evidence, Measured }
 import ./ledger { Ledger, Plan, Score, Scored }
 import ./point { Point }
-import ./revision { ReviseError }
 import ./setting { Setting }
 import ./slopes { Nudge, Round }
 import ./spread { Spread }
@@ -79,7 +78,7 @@ pub type Search {
   claim 0 <= @age <= 4 * @rounds - if @move is none { 0 } else { 3 }
   claim 0 <= @stall.undone <= @age
 
-  claim every method except [revise] { @has_declarations_of(old self) }
+  claim every method except [redeclare] { @has_declarations_of(old self) }
 
 pub Search is Bytes
 
@@ -99,77 +98,20 @@ pub fn Search.new(settings: [Setting], goal: Goal, options: Options) -> Search {
   Search { settings, goal, options, point, spread: Spread.new(), evidence, stall }
 }
 
-// Goes on with new declarations. `sources` says where each one's name is among the old settings.
-pub fn Search.revise(edit self, declared: [Setting], sources: [Int?], options: Options)
-    fails ReviseError {
-  proved require @move is none, revision.are_sources(sources, @settings, declared)
-  proved require setting.have_distinct_names(@settings)
-  claim succeeds == revision.keep_multiples((old self).current(), declared)
-  claim if fails { identical(self, old self) }
-  claim if succeeds {
-    setting.match_but_for_starts(@settings, declared) and identical(@options, options)
-  }
-
-  claim if succeeds { @has_values_from(old self, declared) }
-  claim if succeeds { @has_evidence_from(old self) }
-  claim @has_progress_of(old self)
-  claim if succeeds {
-    @move is none and not @stall.holds_any() and @stall.undone == 0
-  }
-
-  claim every pairs: Size {
-    if (old @evidence).has_at_most(pairs) { @evidence.has_at_most(pairs) }
-  }
-
-  values = @confirmed()
-  for i, after in declared {
-    if sources[i] is some(at) and after.clashes_with(values.entries[at].value) {
-      fail :not_a_multiple(after.name)
+// Goes on with other settings. Each has the position and the evidence of the old one that `kept`
+// points to, or else has none.
+pub fn Search.redeclare(edit self, take settings: List<Setting>, kept: [Int?], options: Options) {
+  proved require @move is none, kept.size == settings.size
+  proved require every i, source in kept {
+    if source is some(at) {
+      0 <= at < @settings.size and @settings[at].name == settings[i].name
     }
   }
 
-  settings = List.filled_by(declared.size, i => {
-    at = sources[i] else return declared[i]
-    @settings[at].revised(declared[i], values.entries[at].value)
-  })
-
-  // A position or a slope only means the same on the same range.
-  kept: List<Int?> = List.filled_by(declared.size, i => {
-    if sources[i] is some(at) and @settings[at].has_range_of(declared[i]) { at } else { none }
-  })
-
   point = @point.revised(kept)
   evidence = @evidence.revised(settings, kept)
-  self = Search { ..self, settings, options, point, evidence, stall: Stall.new(declared.size) }
-}
-
-// Whether each old name has kept its value as far as its bounds allow, and each new one is at its
-// start.
-pub spec fn Search.has_values_from(self, before: Search, declared: [Setting]) -> Bool {
-  @settings.size == declared.size and every i, entry in @current().entries {
-    (every earlier in before.current().entries {
-      if earlier.name == entry.name { declared[i].brings_in(earlier.value, entry.value) }
-    })
-      and if (every earlier in before.settings { earlier.name != entry.name }) {
-        identical(entry.value, declared[i].start)
-      }
-  }
-}
-
-// Whether a setting has its old position and evidence if its name, bounds, scale and
-// multiple_of are as they were, and otherwise has none.
-pub spec fn Search.has_evidence_from(self, before: Search) -> Bool {
-  every i, after in @settings {
-    (every j, earlier in before.settings {
-      if earlier.goes_on_as(after) {
-        identical(@point.position(i), before.point.position(j))
-          and @evidence.has_kept(i, before.evidence, j)
-      }
-    })
-      and if (every earlier in before.settings { not earlier.goes_on_as(after) }) {
-        @point.position(i) == 0.0 and @evidence.has_none_for(i)
-      }
-  }
+  stall = Stall.new(settings.size)
+  self = Search { ..self, settings, options, point, evidence, stall }
 }
 
 // Whether the goal, the recent gaps, the count of rounds and the shrinking are as they were.

@@ -162,33 +162,6 @@ pub spec fn have_distinct_names(settings: [Setting]) -> Bool {
   }
 }
 
-pub spec fn match_but_for_starts(settings: [Setting], others: [Setting]) -> Bool {
-  settings.size == others.size and every i, a in settings {
-    b = others[i]
-    a.goes_on_as(b) and a.nudge == b.nudge
-  }
-}
-
-pub spec fn Setting.goes_on_as(self, after: Setting) -> Bool {
-  @name == after.name
-    and @range == after.range
-    and @scale == after.scale
-    and @multiple_of == after.multiple_of
-}
-
-// Whether `after` is the value itself if it's within the bounds, and otherwise the last value
-// that's allowed before the bound that it passed.
-pub spec fn Setting.brings_in(self, value: Value, after: Value) -> Bool {
-  if @surrounds(value) { return identical(after, value) }
-
-  match (@range, value, after) {
-    (:real(low, high), :real(from), :real(to)) => to == if from < low { low } else { high }
-    (:whole(low, high), :whole(from), :whole(to)) => @allows(after)
-      and if from < low { to - @multiple_of < low } else { to + @multiple_of > high }
-    else => false
-  }
-}
-
 // Returns the first name that's declared for a second time.
 pub fn repeated_name(settings: [Setting]) -> Text? {
   claim (result is none) == have_distinct_names(settings)
@@ -205,39 +178,23 @@ pub fn repeated_name(settings: [Setting]) -> Text? {
   none
 }
 
-internal fn Setting.has_kind_of(self, other: Setting) -> Bool {
-  (@range is :whole(_, _)) == (other.range is :whole(_, _))
+internal fn Setting.with_nudge_of(self, other: Setting) -> Setting {
+  Setting { ..self, nudge: other.nudge }
 }
 
-// Whether the bounds and the scale are the same. A new multiple_of counts as a new scale.
-internal fn Setting.has_range_of(self, other: Setting) -> Bool {
-  @range == other.range and @scale == other.scale and @multiple_of == other.multiple_of
-}
-
-// Whether a revision to this declaration would have to keep a value that isn't a multiple.
-internal fn Setting.clashes_with(self, value: Value) -> Bool {
-  claim result == (@surrounds(value) and not @allows(value))
-
-  (:whole(low, high), :whole(number)) = (@range, value) else return false
-  low <= number <= high and number % @multiple_of != 0
-}
-
-// Returns what a setting with this value becomes when it's declared again. Positions are measured
-// from the start, so it keeps its old start if it keeps its range, and otherwise starts from the
-// value. Either way no arithmetic touches the value.
-internal fn Setting.revised(self, declared: Setting, value: Value) -> Setting {
-  proved require @has_kind_of(declared), @allows(value), not declared.clashes_with(value)
+// Returns the same declaration, starting from the allowed value that's nearest to this one.
+internal fn Setting.started_near(self, value: Value) -> Setting {
+  proved require (@range is :whole(_, _)) == (value is :whole(_))
+  proved require if value is :real(number) { number.is_finite() }
+  proved require if @surrounds(value) { @allows(value) }
   claim never panics
-  claim if not @has_range_of(declared) { declared.brings_in(value, result.start) }
 
-  if @has_range_of(declared) { return Setting { ..self, nudge: declared.nudge } }
-
-  (lowest, highest) = declared.ends()
+  (lowest, highest) = @ends()
   start: Value = match (lowest, highest, value) {
     (:real(low), :real(high), :real(number)) => :real(number.clamp(low, high))
     (:whole(low), :whole(high), :whole(number)) => :whole(number.clamp(low, high))
-    else => panic("a revision keeps a setting's kind")
+    else => panic("the value is of the setting's kind")
   }
 
-  Setting { ..declared, start }
+  Setting { ..self, start }
 }
