@@ -6,6 +6,7 @@ import bytes { Bytes }
 import ./src/envelope
 import ./src/influence
 import ./src/ledger { Ledger, Plan, Score }
+import ./src/options
 import ./src/revision
 import ./src/search { Search }
 import ./src/setting
@@ -22,11 +23,11 @@ pub type Entry = values.Entry
 pub type LookupError = values.LookupError
 pub type Side = ledger.Side
 pub type ReportError = ledger.ReportError
-pub type Goal = search.Goal
-pub type Options = search.Options
-pub type PairCount = search.PairCount
-pub type StepSize = search.StepSize
-pub type Tolerance = search.Tolerance
+pub type Goal = options.Goal
+pub type Options = options.Options
+pub type PairCount = options.PairCount
+pub type StepSize = options.StepSize
+pub type Tolerance = options.Tolerance
 pub type Outcome = search.Outcome
 pub type Influence = influence.Influence
 pub type ResumeError = envelope.ResumeError

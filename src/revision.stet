@@ -1,6 +1,7 @@
 // Gives a run a new list of declarations, which are matched to its settings by name.
 
-import ./search { Options, Search }
+import ./options { Options }
+import ./search { Search }
 import ./setting { Setting, Value }
 import ./values { Values }
 

@@ -1,30 +1,20 @@
 // Decides what each round tries, and how its scores move the settings. It only ever sees whole
 // rounds, in which every pair has both scores.
 
+part search_specs
+
 import bytes { Bytes }
 import ./influence { Evidence, Measured }
 import ./ledger { Ledger, Plan, Score, Scored }
+import ./options { Goal, Options }
 import ./point { Point }
+import ./schedule
 import ./setting { Setting }
 import ./slopes { Nudge, Round }
 import ./spread { Spread }
 import ./stall { Stall }
 import ./values { Values }
-
-pub type Goal = minimize | maximize
-
-pub type PairCount = Int where it >= 1
-pub type StepSize = F64 where it > 0.0 and it.is_finite()
-pub type Tolerance = F64 where it >= 0.0 and it.is_finite()
-
-pub data Options {
-  // How many pairs of nudges are averaged for each move. They can all run at the same time.
-  pairs_per_move: PairCount = 8,
-  // The size of the first steps, in nudges, for a setting that every pair agrees on.
-  step_size: StepSize = 1.0,
-  // A move is undone if it scores worse by more than this many times the measured noise.
-  tolerance: Tolerance = 2.0,
-}
+import ./verdict
 
 // What a score led to.
 pub type Outcome =
@@ -38,18 +28,6 @@ pub type Outcome =
   | kept
   // The move failed its confirmation, and the previous settings are back.
   | undone
-
-// The first round has several repeats to measure the noise, and later ones keep that up to date.
-const first_repeats = 5
-const rounds_per_repeat = 4
-
-// Steps and nudges shrink by Spall's usual powers, over a time scale of this many moves.
-const settling_age = 20.0
-const step_decay = 0.602
-const nudge_decay = 0.101
-
-// A move that was undone may have overshot, so it ages the search as much as this many more would.
-const undo_aging = 3
 
 // Every held setting is released this often, and nudges are restored. Holding for longer would get
 // past more lopsided settings at once, but would keep each of them longer from its own best value.
@@ -82,12 +60,6 @@ pub type Search {
 
 pub Search is Bytes
 
-pub spec fn Search.has_declarations_of(self, other: Search) -> Bool {
-  identical(@settings, other.settings)
-    and @goal == other.goal
-    and identical(@options, other.options)
-}
-
 pub fn Search.new(settings: [Setting], goal: Goal, options: Options) -> Search {
   claim identical(result.settings, settings) and result.goal == goal
   claim identical(result.options, options)
@@ -114,14 +86,6 @@ pub fn Search.redeclare(edit self, take settings: List<Setting>, kept: [Int?], o
   self = Search { ..self, settings, options, point, evidence, stall }
 }
 
-// Whether the goal, the recent gaps, the count of rounds and the shrinking are as they were.
-pub spec fn Search.has_progress_of(self, before: Search) -> Bool {
-  @goal == before.goal
-    and identical(@spread, before.spread)
-    and @rounds == before.rounds
-    and @age == before.age
-}
-
 pub fn Search.is_in_range(self) -> Bool {
   @point.is_in_range(@settings)
     and (@move else @point).is_in_range(@settings)
@@ -142,9 +106,9 @@ pub fn Search.confirmed(self) -> Values {
   @point.values(@settings)
 }
 
-pub fn Search.step_size(self) -> F64 { @options.step_size * @decay(step_decay) }
+pub fn Search.step_size(self) -> F64 { @options.step_size * schedule.step_factor(@age) }
 
-fn Search.reach(self) -> F64 { @decay(nudge_decay) }
+fn Search.reach(self) -> F64 { schedule.nudge_factor(@age) }
 
 fn Search.widths(self) -> List<F64> { @point.widths(@settings, @stall.held, @reach()) }
 
@@ -152,43 +116,11 @@ fn Search.tried_widths(self) -> List<F64> {
   @point.tried_widths(@settings, @stall.held, @reach(), @stall.share())
 }
 
-fn Search.decay(self, power: F64) -> F64 { (1.0 + F64(@age) / settling_age).pow(-power) }
-
-fn Search.repeats(self) -> Int {
-  if @rounds == 0 { first_repeats } else if @rounds % rounds_per_repeat == 0 { 1 } else { 0 }
-}
+fn Search.repeats(self) -> Int { schedule.repeats(@rounds) }
 
 // Whether a round with this many pairs needs another.
 pub fn Search.has_room(self, pairs: Size) -> Bool {
   if @move is not none { pairs == 0 } else { pairs - @repeats() < @options.pairs_per_move }
-}
-
-// Whether the pairs that are out could all belong to the round or the confirmation that's under
-// way.
-pub spec fn Search.has_place_for(self, ledger: Ledger) -> Bool {
-  repeats = ledger.repeats()
-  (every _, slot in ledger.slots { @could_plan(slot.plan) })
-    and (@move is not none
-      or (repeats <= @repeats() and ledger.slots.size - repeats <= @options.pairs_per_move))
-}
-
-// Whether these are just the pairs that the round or the confirmation needs.
-pub spec fn Search.is_full_round(self, pairs: [Scored]) -> Bool {
-  (every pair in pairs { @could_plan(pair.plan) })
-    and if @move is none {
-      pairs.count(pair => pair.plan is :repeat) == @repeats()
-        and pairs.size == @repeats() + @options.pairs_per_move
-    } else {
-      pairs.size == 1
-    }
-}
-
-spec fn Search.could_plan(self, plan: Plan) -> Bool {
-  match plan {
-    :repeat => @move is none
-    :nudge(signs) => @move is none and signs.size == @settings.size
-    :confirm => @move is not none
-  }
 }
 
 // Chooses the round's next pair, given how many repeats it has already.
@@ -210,91 +142,6 @@ pub fn Search.trials(self, plan: Plan) -> (Values, Values) {
       @point.nudged(@settings, @stall.held, @reach(), @stall.share(), signs, up: false),
     )
   }
-}
-
-// Whether each of a round's pairs has counted exactly once since `before`: in the gaps, in the
-// evidence and in the step, or in the step alone if it had a crash.
-pub spec fn Search.has_counted(self, pairs: [Scored], before: Search) -> Bool {
-  opaque
-
-  identical(@spread.nudge_gaps, nudge_gaps_after(pairs, before.spread.nudge_gaps))
-    and identical(@spread.repeat_gaps, repeat_gaps_after(pairs, before.spread.repeat_gaps))
-    and (any measured: Measured {
-      identical(measured.nudges, nudges_in(pairs))
-        and identical(measured.recent_gaps, @spread.nudge_gaps)
-        and @is_total(measured.round, nudges_in(pairs), before.tried_widths())
-        and @evidence.has_added(before.evidence, measured, before.stall.held)
-    })
-    and any round: Round {
-      crashes = crashes_in(pairs, before.goal, round.typical_gap)
-      @is_total(round, nudges_in(pairs) + crashes, before.widths())
-        and @has_stepped_by(round, before)
-    }
-}
-
-spec fn Search.is_total(self, round: Round, nudges: [Nudge], widths: [F64]) -> Bool {
-  round.adds_up(nudges)
-    and identical(round.widths, widths)
-    and identical(round.typical_gap, @spread.typical_gap() else 1.0)
-}
-
-// Whether the settings took one step by these totals, or none if the round showed no gap.
-spec fn Search.has_stepped_by(self, round: Round, before: Search) -> Bool {
-  if round.squares == 0.0 { return @move is none and identical(@point, before.point) }
-
-  noise = if @spread.nudge_gaps.size == 0 { 0.0 } else { @spread.noise() else 0.0 }
-  size = if before.goal == :maximize { before.step_size() } else { -before.step_size() }
-  round.widths.size == before.settings.size
-    and identical(@move else @point, before.point.moved(before.settings, round.steps(size, noise)))
-}
-
-spec fn nudges_in(pairs: [Scored]) -> [Nudge] {
-  last = pairs.last() else return []
-  earlier = nudges_in(pairs[..pairs.size - 1])
-  :nudge(signs) = last.plan else return earlier
-  difference = lead(last) else return earlier
-  earlier + [Nudge { signs, difference }]
-}
-
-// The nudges that had a crash, each as a loss for the crashed side by `gap`, or a tie if both did.
-spec fn crashes_in(pairs: [Scored], goal: Goal, gap: F64) -> [Nudge] {
-  last = pairs.last() else return []
-  earlier = crashes_in(pairs[..pairs.size - 1], goal, gap)
-  :nudge(signs) = last.plan else return earlier
-  if lead(last) is not none { return earlier }
-
-  is_tie = last.first is :crash and last.second is :crash
-  is_first_higher = (last.first is :crash) == (goal == :minimize)
-  earlier
-    + [Nudge { signs, difference: if is_tie { 0.0 } else if is_first_higher { gap } else { -gap } }]
-}
-
-spec fn nudge_gaps_after(pairs: [Scored], gaps: [F64]) -> [F64] {
-  last = pairs.last() else return gaps
-  earlier = nudge_gaps_after(pairs[..pairs.size - 1], gaps)
-  difference = lead(last) else return earlier
-  if last.plan is :nudge(_) and difference != 0.0 {
-    spread.with_gap(earlier, difference, 32)
-  } else {
-    earlier
-  }
-}
-
-spec fn repeat_gaps_after(pairs: [Scored], gaps: [F64]) -> [F64] {
-  last = pairs.last() else return gaps
-  earlier = repeat_gaps_after(pairs[..pairs.size - 1], gaps)
-  difference = lead(last) else return earlier
-  if last.plan is :nudge(_) { earlier } else { spread.with_gap(earlier, difference, 9) }
-}
-
-pub spec fn all_crashed(pairs: [Scored]) -> Bool {
-  every pair in pairs { pair.first is :crash or pair.second is :crash }
-}
-
-// Is none if either trial crashed.
-spec fn lead(pair: Scored) -> F64? {
-  (:real(first), :real(second)) = (pair.first, pair.second) else return none
-  (first - second).clamp(-F64.max_value(), F64.max_value())
 }
 
 // Acts on a finished round.
@@ -356,14 +203,8 @@ pub fn Search.can_nudge(self) -> Bool { @widths().any(width => width > 0.0) }
 fn Search.judge(edit self, moved: Score, previous: Score) -> Outcome {
   move = @move.take() else panic("there's a move to judge")
   allowance = @options.tolerance * (@spread.noise() else 0.0)
-  has_failed = match (moved, previous) {
-    (:crash, _) => true
-    (:real(_), :crash) => false
-    (:real(score), :real(other)) => is_harmful(@goal, score, other, allowance)
-  }
-
-  if has_failed {
-    @age += undo_aging
+  if verdict.undoes(@goal, moved, previous, allowance) {
+    @age += schedule.undo_aging
     @stall.undo_move(@point.leaving(@settings, move))
     return :undone
   }
@@ -371,31 +212,6 @@ fn Search.judge(edit self, moved: Score, previous: Score) -> Outcome {
   @point = move
   @stall.keep_move()
   :kept
-}
-
-// Whether a move with these scores fails its confirmation.
-pub spec fn Search.rejects(self, moved: Score, previous: Score) -> Bool {
-  :real(score) = moved else return true
-  :real(other) = previous else return false
-  loses_by_over(@goal, score, other, @options.tolerance * (@spread.noise() else 0.0))
-}
-
-// Whether a score is worse than another by more than a margin.
-spec fn loses_by_over(goal: Goal, score: F64, other: F64, margin: F64) -> Bool {
-  if goal == :maximize { other - margin > score } else { other + margin < score }
-}
-
-fn is_harmful(goal: Goal, moved: F64, previous: F64, allowance: F64) -> Bool {
-  // A move that scores no worse is never thrown away, and with no allowance, no worse one is kept.
-  spec is_worse = if goal == :minimize { moved > previous } else { moved < previous }
-
-  claim if allowance >= 0.0 and not is_worse { not result }
-  claim if allowance == 0.0 and is_worse { result }
-
-  match goal {
-    :minimize => moved > previous + allowance
-    :maximize => moved < previous - allowance
-  }
 }
 
 fn Search.propose(edit self, pairs: [Scored]) -> Outcome {
