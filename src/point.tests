@@ -1,11 +1,13 @@
 import ./setting { Scale }
 
+// Full nudges, for one setting that isn't held.
+const free = Reach { held: [false] }
+
 // Returns the lower and the upper trial of a setting that has been moved by a step.
 fn trials(setting: Setting, step: F64 = 0.0) -> Text {
   settings = [setting]
   point = Point.start(settings).moved(settings, [step])
-  lower = point.nudged(settings, [false], 1.0, 1.0, [true], false)
-  upper = point.nudged(settings, [false], 1.0, 1.0, [true], true)
+  (upper, lower) = point.trials(settings, free, [true])
   "{lower} {upper}"
 }
 
@@ -16,21 +18,24 @@ test "the two trials nudge each setting in opposite directions" {
   ]
   point = Point.start(settings)
   expect "{point.values(settings)}" == "a=4 b=16"
-  expect "{point.nudged(settings, [false, false], 1.0, 1.0, [true, false], true)}" == "a=6 b=4"
-  expect "{point.nudged(settings, [false, false], 1.0, 1.0, [true, false], false)}" == "a=2 b=64"
-  expect "{point.nudged(settings, [false, false], 0.5, 1.0, [true, true], true)}" == "a=5 b=32"
+  (first, second) = point.trials(settings, Reach { held: [false, false] }, [true, false])
+  expect "{first}" == "a=6 b=4" and "{second}" == "a=2 b=64"
+
+  (shrunk, _) = point.trials(settings, Reach { held: [false, false], full: 0.5 }, [true, true])
+  expect "{shrunk}" == "a=5 b=32"
 }
 
 test "a held setting keeps its value, even if it's whole and lies between two" {
   settings = [Setting.whole("a", 0, 10, 5), Setting.real("b", 0.0, 8.0, 4.0, nudge: 0.25)]
   point = Point.start(settings).moved(settings, [0.03, 0.0])
-  expect "{point.nudged(settings, [true, false], 1.0, 1.0, [true, true], true)}" == "a=5 b=6"
-  expect "{point.nudged(settings, [true, false], 1.0, 1.0, [true, true], false)}" == "a=5 b=2"
-  expect point.widths(settings, [true, false], 1.0) == [0.0, 0.5]
+  reach = Reach { held: [true, false] }
+  (first, second) = point.trials(settings, reach, [true, true])
+  expect "{first}" == "a=5 b=6" and "{second}" == "a=5 b=2"
+  expect point.full_widths(settings, reach) == [0.0, 0.5]
 }
 
 test "near a bound both nudges are shortened, to no less than a quarter, and steps aren't" {
-  (start, values, tried_width, width) = each(
+  (start, values, tried_width, full_width) = each(
     (2.0, "a=0 a=4", 0.5, 0.5),
     (1.0, "a=0 a=2", 0.25, 0.375),
     (7.0, "a=6 a=8", 0.25, 0.375),
@@ -40,8 +45,8 @@ test "near a bound both nudges are shortened, to no less than a quarter, and ste
 
   settings = [Setting.real("a", 0.0, 8.0, start, nudge: 0.25)]
   expect trials(settings[0]) == values
-  expect Point.start(settings).tried_widths(settings, [false], 1.0, 1.0) == [tried_width]
-  expect Point.start(settings).widths(settings, [false], 1.0) == [width]
+  expect Point.start(settings).tried_widths(settings, free) == [tried_width]
+  expect Point.start(settings).full_widths(settings, free) == [full_width]
 }
 
 test "a nudge isn't shortened if a float couldn't show it then" {
@@ -85,10 +90,10 @@ test "a whole setting's trials are on either side of its value" {
       for start in low..=high {
         settings = [Setting.whole("a", low, high, start, scale, nudge)]
         point = Point.start(settings).moved(settings, [step])
-        lower = point.nudged(settings, [false], 1.0, 1.0, [true], false).whole("a")
-        upper = point.nudged(settings, [false], 1.0, 1.0, [true], true).whole("a")
+        (first, second) = point.trials(settings, free, [true])
+        (lower, upper) = (second.whole("a"), first.whole("a"))
         expect lower <= point.values(settings).whole("a") <= upper
-        expect lower < upper and point.widths(settings, [false], 1.0)[0] > 0.0
+        expect lower < upper and point.full_widths(settings, free)[0] > 0.0
       }
     }
   }
@@ -100,15 +105,9 @@ test "on a log scale, the trials multiply and divide by one factor" (middle: Exp
   start = 3.0.powi(middle)
   factor = 1.01 + F64(span)
   settings = [Setting.real("a", start / factor.powi(4), start * factor.powi(4), start, :log, 0.125)]
-  point = Point.start(settings)
-  expect (point.nudged(settings, [false], 1.0, 1.0, [true], true).real("a") / start).is_near(
-    factor,
-    1e-9,
-  )
-  expect (start / point.nudged(settings, [false], 1.0, 1.0, [true], false).real("a")).is_near(
-    factor,
-    1e-9,
-  )
+  (upper, lower) = Point.start(settings).trials(settings, free, [true])
+  expect (upper.real("a") / start).is_near(factor, 1e-9)
+  expect (start / lower.real("a")).is_near(factor, 1e-9)
 }
 
 test "the neighboring multiple is the one that the position leans toward, if it's within bounds" {
@@ -128,7 +127,7 @@ test "a move stops at the last multiple before a bound, and comes straight back 
 test "bounds that hold only one multiple pin a setting" {
   settings = [Setting.whole("a", 1, 19, 10, each(Scale.all), each(0.001, 1.0), multiple_of: 10)]
   expect trials(settings[0], each(-1.0, 0.0, 1.0)) == "a=10 a=10"
-  expect Point.start(settings).widths(settings, [false], 1.0) == [0.0]
+  expect Point.start(settings).full_widths(settings, free) == [0.0]
 }
 
 test "multiples at the ends of the whole numbers don't overflow" {

@@ -8,6 +8,7 @@ import ./influence { Evidence, Measured }
 import ./ledger { Ledger, Plan, Score, Scored }
 import ./options { Goal, Options }
 import ./point { Point }
+import ./reach { Reach }
 import ./schedule
 import ./setting { Setting }
 import ./slopes { Nudge, Round }
@@ -108,13 +109,13 @@ pub fn Search.confirmed(self) -> Values {
 
 pub fn Search.step_size(self) -> F64 { @options.step_size * schedule.step_factor(@age) }
 
-fn Search.reach(self) -> F64 { schedule.nudge_factor(@age) }
-
-fn Search.widths(self) -> List<F64> { @point.widths(@settings, @stall.held, @reach()) }
-
-fn Search.tried_widths(self) -> List<F64> {
-  @point.tried_widths(@settings, @stall.held, @reach(), @stall.share())
+fn Search.reach(self) -> Reach {
+  Reach { held: @stall.held, full: schedule.nudge_factor(@age), crash_limit: @stall.share() }
 }
+
+fn Search.tried_widths(self) -> List<F64> { @point.tried_widths(@settings, @reach()) }
+
+fn Search.full_widths(self) -> List<F64> { @point.full_widths(@settings, @reach()) }
 
 fn Search.repeats(self) -> Int { schedule.repeats(@rounds) }
 
@@ -137,10 +138,7 @@ pub fn Search.trials(self, plan: Plan) -> (Values, Values) {
   match plan {
     :repeat => (@current(), @current())
     :confirm => (@current(), @confirmed())
-    :nudge(signs) => (
-      @point.nudged(@settings, @stall.held, @reach(), @stall.share(), signs, up: true),
-      @point.nudged(@settings, @stall.held, @reach(), @stall.share(), signs, up: false),
-    )
+    :nudge(signs) => @point.trials(@settings, @reach(), signs)
   }
 }
 
@@ -198,7 +196,7 @@ fn Search.is_release_due(self) -> Bool {
 
 // Whether a nudge would try any setting at two values. It isn't enough that one is free, since it
 // may be pinned, or its nudge may have become too small to change it.
-pub fn Search.can_nudge(self) -> Bool { @widths().any(width => width > 0.0) }
+pub fn Search.can_nudge(self) -> Bool { @full_widths().any(width => width > 0.0) }
 
 fn Search.judge(edit self, moved: Score, previous: Score) -> Outcome {
   move = @move.take() else panic("there's a move to judge")
@@ -268,7 +266,7 @@ fn Search.propose(edit self, pairs: [Scored]) -> Outcome {
   @rounds += 1
 
   // Crashes steer the move, and that alone.
-  round = Round.of(nudges + crashed_nudges(pairs, @goal, unit), @widths(), unit)
+  round = Round.of(nudges + crashed_nudges(pairs, @goal, unit), @full_widths(), unit)
   if nudges.is_empty() {
     @stall.shorten_nudges(pairs.any(is_double_crash))
   } else {

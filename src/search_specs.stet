@@ -60,7 +60,7 @@ pub spec fn Search.has_counted(self, pairs: [Scored], before: Search) -> Bool {
     })
     and any round: Round {
       crashes = crashes_in(pairs, before.goal, round.typical_gap)
-      @is_total(round, nudges_in(pairs) + crashes, before.widths())
+      @is_total(round, nudges_in(pairs) + crashes, before.full_widths())
         and @has_stepped_by(round, before)
     }
 }

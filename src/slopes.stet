@@ -12,7 +12,8 @@ pub data Nudge { signs: List<Bool>, difference: F64 }
 pub data Round {
   pairs: Int,
   typical_gap: F64,
-  // The width of each setting's bracket, as a fraction of its range.
+  // The width of each setting's bracket, as a fraction of its range. It's the tried one for a
+  // slope, and the full one for a step.
   widths: List<F64>,
   // For each setting, the scores with it nudged up minus those with it nudged down.
   rises: List<F64>,
