@@ -1,6 +1,6 @@
 // Adds up the evidence, over the whole run, that each setting affects the score.
 //
-// If a setting has no effect, its random signs make its total rise a fair random walk. The evidence
+// If a setting has no effect, its random signs make its total pull a fair random walk. The evidence
 // is Robbins's normal mixture for that walk. It has at most a 1 in n chance of ever reaching n, so
 // its peak can be kept, and looked at as often as the caller likes. The peak is what's wanted,
 // since a setting's slope vanishes once it has been tuned.
@@ -32,10 +32,12 @@ data Tally {
   name: Text,
   pairs: Size = 0,
   squares: F64 = 0.0,
-  rise: F64 = 0.0,
+  pull: F64 = 0.0,
   slope: F64 = 0.0,
   peak_log_evidence: F64 = 0.0,
 }
+
+Tally is Bytes { pull as "rise" }
 
 pub data Measured {
   // A round's nudges that had two real scores, and their totals.
@@ -88,7 +90,7 @@ pub fn Evidence.is_in_range(self) -> Bool {
   @tallies.all(tally => {
     tally.squares >= 0.0
       and tally.squares.is_finite()
-      and tally.rise.is_finite()
+      and tally.pull.is_finite()
       and tally.slope.is_finite()
       and tally.peak_log_evidence >= 0.0
   })
@@ -110,7 +112,7 @@ pub spec fn Evidence.has_at_most(self, pairs: Int) -> Bool {
 pub spec fn Evidence.has_added(self, before: Evidence, measured: Measured, held: [Bool]) -> Bool {
   round = measured.round
   @tallies.size == before.tallies.size
-    and @tallies.size <= round.rises.size
+    and @tallies.size <= round.pulls.size
     and @tallies.size <= held.size
     and every i, tally in @tallies {
       earlier = before.tallies[i]
@@ -132,8 +134,8 @@ spec fn Tally.has_added(self, before: Tally, measured: Measured, index: Int) -> 
   share = F64(round.pairs) / F64(@pairs)
   @name == before.name
     and identical(@squares, before.squares + round.squares)
-    and identical(@rise, before.rise + round.rises[index])
-    and identical(@peak_log_evidence, max(before.peak_log_evidence, log_evidence(@rise, @squares)))
+    and identical(@pull, before.pull + round.pulls[index])
+    and identical(@peak_log_evidence, max(before.peak_log_evidence, log_evidence(@pull, @squares)))
     and identical(@slope, slopes.saturated(before.slope * (1.0 - share) + slope * share))
 }
 
@@ -165,8 +167,8 @@ fn Tally.add(edit self, measured: Measured, median_gap: F64, index: Size) {
   @squares += round.squares
   share = F64(round.pairs) / F64(@pairs)
   @slope = slopes.saturated(@slope * (1.0 - share) + slope * share)
-  @rise += round.rises[index]
-  @peak_log_evidence = max(@peak_log_evidence, log_evidence(@rise, @squares))
+  @pull += round.pulls[index]
+  @peak_log_evidence = max(@peak_log_evidence, log_evidence(@pull, @squares))
 }
 
 // The size of gap that this setting's slope takes as usual in a new round. The run's typical gap
@@ -182,8 +184,8 @@ fn Tally.usual_gap(self, measured: Measured, median_gap: F64, width: F64) -> F64
   max(max(recent, predicted), if pairs > 1 { median_gap } else { 0.0 })
 }
 
-fn log_evidence(rise: F64, squares: F64) -> F64 {
-  (rise * rise / (squares + prior_squares) - (squares / prior_squares).log1p()) / 2.0
+fn log_evidence(pull: F64, squares: F64) -> F64 {
+  (pull * pull / (squares + prior_squares) - (squares / prior_squares).log1p()) / 2.0
 }
 
 // Lists every setting, with the strongest evidence first.

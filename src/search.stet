@@ -4,6 +4,7 @@
 part search_specs
 
 import bytes { Bytes }
+import ./halving
 import ./influence { Evidence, Measured }
 import ./ledger { Ledger, Plan, Score, Scored }
 import ./options { Goal, Options }
@@ -29,10 +30,6 @@ pub type Outcome =
   | kept
   // The move failed its confirmation, and the previous settings are back.
   | undone
-
-// Every held setting is released this often, and nudges are restored. Holding for longer would get
-// past more lopsided settings at once, but would keep each of them longer from its own best value.
-const rounds_per_release = 20
 
 pub type Search {
   pub readonly settings: List<Setting>,
@@ -83,8 +80,8 @@ pub fn Search.redeclare(edit self, take settings: List<Setting>, kept: [Int?], o
 
   point = @point.revised(kept)
   evidence = @evidence.revised(settings, kept)
-  stall = Stall.new(settings.size)
-  self = Search { ..self, settings, options, point, evidence, stall }
+  @stall.release(settings.size)
+  self = Search { ..self, settings, options, point, evidence }
 }
 
 pub fn Search.is_in_range(self) -> Bool {
@@ -110,7 +107,8 @@ pub fn Search.confirmed(self) -> Values {
 pub fn Search.step_size(self) -> F64 { @options.step_size * schedule.step_factor(@age) }
 
 fn Search.reach(self) -> Reach {
-  Reach { held: @stall.held, full: schedule.nudge_factor(@age), crash_limit: @stall.share() }
+  crash_limit = halving.crash_limit(@stall.halvings)
+  Reach { held: @stall.held, full: schedule.nudge_factor(@age), crash_limit }
 }
 
 fn Search.tried_widths(self) -> List<F64> { @point.tried_widths(@settings, @reach()) }
@@ -186,12 +184,8 @@ pub fn Search.learn(edit self, pairs: [Scored]) -> Outcome {
     @judge(moved: pair.first, previous: pair.second)
   }
 
-  if @is_release_due() { @stall = Stall.new(@settings.size) }
+  if @stall.is_release_due(@rounds, () => @can_nudge()) { @stall.release(@settings.size) }
   outcome
-}
-
-fn Search.is_release_due(self) -> Bool {
-  @rounds % rounds_per_release == 0 or (@stall.holds_any() and not @can_nudge())
 }
 
 // Whether a nudge would try any setting at two values. It isn't enough that one is free, since it
@@ -267,11 +261,7 @@ fn Search.propose(edit self, pairs: [Scored]) -> Outcome {
 
   // Crashes steer the move, and that alone.
   round = Round.of(nudges + crashed_nudges(pairs, @goal, unit), @full_widths(), unit)
-  if nudges.is_empty() {
-    @stall.shorten_nudges(pairs.any(is_double_crash))
-  } else {
-    @stall.lengthen_nudges()
-  }
+  @stall.halvings = halving.after_round(@stall.halvings, pairs)
 
   // The nudges mustn't shrink on a plateau, where they're already too small to show anything.
   if round.squares == 0.0 { return :stayed }
@@ -282,7 +272,7 @@ fn Search.propose(edit self, pairs: [Scored]) -> Outcome {
   steps = round.steps(size, noise)
   move = @point.moved(@settings, steps)
   @age += 1
-  @stall.hold_pressing(round.rises, @point.pressing(@settings, steps))
+  @stall.hold_pressing(round.pulls, @point.pressing(@settings, steps))
 
   // If only the positions of whole settings changed, no trial could tell the difference.
   if move.values(@settings) == @confirmed() {
@@ -292,12 +282,8 @@ fn Search.propose(edit self, pairs: [Scored]) -> Outcome {
   }
 
   @move = move
-  @stall.add_move(round.rises)
+  @stall.add_move(round.pulls)
   :moved
-}
-
-fn is_double_crash(pair: Scored) -> Bool {
-  pair.plan is :nudge(_) and pair.first is :crash and pair.second is :crash
 }
 
 // Returns the nudges that had a crash, scored so that a crash loses by `gap`, and ties with

@@ -16,17 +16,17 @@ pub data Round {
   // slope, and the full one for a step.
   widths: List<F64>,
   // For each setting, the scores with it nudged up minus those with it nudged down.
-  rises: List<F64>,
+  pulls: List<F64>,
   // The sum of the squares of the pairs' gaps.
   squares: F64,
-} where rises.size == widths.size
+} where pulls.size == widths.size
 
 // Whether the round's totals have exactly one term for each of these nudges.
 pub spec fn Round.adds_up(self, nudges: [Nudge]) -> Bool {
   @pairs == nudges.size
     and identical(@squares, total_squares(nudges, @typical_gap))
-    and every i, rise in @rises {
-      identical(rise, if @widths[i] > 0.0 { total_rise(nudges, i, @typical_gap) } else { 0.0 })
+    and every i, pull in @pulls {
+      identical(pull, if @widths[i] > 0.0 { total_pull(nudges, i, @typical_gap) } else { 0.0 })
     }
 }
 
@@ -36,10 +36,10 @@ spec fn total_squares(nudges: [Nudge], typical_gap: F64) -> F64 {
   total_squares(nudges[..nudges.size - 1], typical_gap) + gap * gap
 }
 
-spec fn total_rise(nudges: [Nudge], index: Int, typical_gap: F64) -> F64 {
+spec fn total_pull(nudges: [Nudge], index: Int, typical_gap: F64) -> F64 {
   last = nudges.last() else return 0.0
   gap = capped_gap(last, typical_gap)
-  total_rise(nudges[..nudges.size - 1], index, typical_gap)
+  total_pull(nudges[..nudges.size - 1], index, typical_gap)
     + if last.signs.get(index) == true { gap } else { -gap }
 }
 
@@ -52,19 +52,19 @@ pub fn Round.of(nudges: [Nudge], take widths: List<F64>, typical_gap: F64) -> Ro
   claim identical(result.widths, old widths) and identical(result.typical_gap, typical_gap)
   claim result.adds_up(nudges)
 
-  var rises = List.filled(widths.size, 0.0), squares = 0.0
+  var pulls = List.filled(widths.size, 0.0), squares = 0.0
   for nudge in nudges {
     gap = (nudge.difference / typical_gap).clamp(-largest_gap, largest_gap)
     squares += gap * gap
     for i, width in widths {
       // A setting that was the same in both trials had no part in their difference.
       if width > 0.0 {
-        rises[i] += if nudge.signs[i] { gap } else { -gap }
+        pulls[i] += if nudge.signs[i] { gap } else { -gap }
       }
     }
   }
 
-  Round { pairs: nudges.size, typical_gap, widths, rises, squares }
+  Round { pairs: nudges.size, typical_gap, widths, pulls, squares }
 }
 
 // Returns the average of the pairs' slopes for one setting, in score per whole range. Each gap is
@@ -75,22 +75,22 @@ pub fn average(nudges: [Nudge], index: Size, width: F64, usual_gap: F64) -> F64 
 
   if width <= 0.0 or usual_gap <= 0.0 { return 0.0 }
 
-  var rise = 0.0
+  var pull = 0.0
   for at, nudge in nudges {
-    invariant identical(rise, total_rise(nudges[..at], index, usual_gap))
+    invariant identical(pull, total_pull(nudges[..at], index, usual_gap))
 
     gap = (nudge.difference / usual_gap).clamp(-largest_gap, largest_gap)
-    rise += if nudge.signs[index] { gap } else { -gap }
+    pull += if nudge.signs[index] { gap } else { -gap }
   }
 
   // Dividing by a tiny width any earlier could overflow, even where the slope itself is small.
-  saturated(rise / F64(nudges.size) * usual_gap / width)
+  saturated(pull / F64(nudges.size) * usual_gap / width)
 }
 
 // The average that has exactly one term for each of these nudges.
 pub spec fn average_of(nudges: [Nudge], index: Int, width: F64, usual_gap: F64) -> F64 {
   if width <= 0.0 or usual_gap <= 0.0 { return 0.0 }
-  saturated(total_rise(nudges, index, usual_gap) / F64(nudges.size) * usual_gap / width)
+  saturated(total_pull(nudges, index, usual_gap) / F64(nudges.size) * usual_gap / width)
 }
 
 // Returns a step uphill for each setting, as a fraction of its range. If every pair favors one side
@@ -102,7 +102,7 @@ pub fn Round.steps(self, size: F64, noise: F64) -> List<F64> {
   gain = size / (1.0 + noise / @typical_gap)
 
   // In this order only the last product can overflow, so an infinity is never multiplied by 0.
-  List.filled_by(@widths.size, i => gain / 2.0 * @widths[i] * (@rises[i] / F64(@pairs)))
+  List.filled_by(@widths.size, i => gain / 2.0 * @widths[i] * (@pulls[i] / F64(@pairs)))
 }
 
 // Subtracts two finite scores. A gap too large for a float becomes the largest float, which changes

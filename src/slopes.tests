@@ -18,5 +18,5 @@ test "a wild score counts as three typical gaps" {
 }
 
 test "a setting that wasn't nudged gets no credit" {
-  expect Round.of(balanced, [0.0, 0.5], 4.0).rises == [0.0, 0.0]
+  expect Round.of(balanced, [0.0, 0.5], 4.0).pulls == [0.0, 0.0]
 }
