@@ -7,8 +7,8 @@
 
 import bytes { Bytes }
 import ./setting { Setting }
-import ./slopes { Nudge, Round }
-import ./spread
+import ./slopes { Measured }
+import ./totals { Totals, saturated, total_pull, total_squares }
 
 const significance = 0.05
 
@@ -38,28 +38,6 @@ data Tally {
 }
 
 Tally is Bytes { pull as "rise" }
-
-pub data Measured {
-  // A round's nudges that had two real scores, and their totals.
-  nudges: [Nudge],
-  round: Round,
-  // The gaps that the round's typical gap comes from, which end with its own.
-  recent_gaps: [F64],
-}
-
-// The typical gap of just the latest nudges. It's none if there's only one gap, which may be wild.
-fn Measured.typical_gap_of_last(self, nudges: Size) -> F64? {
-  gaps = @recent_gaps.last_items(nudges)
-  if gaps.size < 2 { return none }
-
-  // Sorting the same gaps again for every setting would be slow.
-  if gaps.size == @recent_gaps.size { @round.typical_gap } else { spread.quartile(gaps, 3) }
-}
-
-// Ties count here. It's 0 if there are no nudges.
-fn Measured.median_gap(self) -> F64 {
-  spread.quartile(@nudges.map(nudge => nudge.difference.abs()), 2) else 0.0
-}
 
 pub type Evidence { tallies: List<Tally> }
 
@@ -110,13 +88,12 @@ pub spec fn Evidence.has_at_most(self, pairs: Int) -> Bool {
 
 // Whether the totals are those from before, with this round's added once to each free setting's.
 pub spec fn Evidence.has_added(self, before: Evidence, measured: Measured, held: [Bool]) -> Bool {
-  round = measured.round
   @tallies.size == before.tallies.size
-    and @tallies.size <= round.pulls.size
+    and @tallies.size <= measured.tried_widths.size
     and @tallies.size <= held.size
     and every i, tally in @tallies {
       earlier = before.tallies[i]
-      if held[i] or round.pairs == 0 {
+      if held[i] or measured.nudges.size == 0 {
         identical(tally, earlier)
       } else {
         tally.has_added(earlier, measured, i)
@@ -124,64 +101,50 @@ pub spec fn Evidence.has_added(self, before: Evidence, measured: Measured, held:
     }
 }
 
-spec fn Tally.has_added(self, before: Tally, measured: Measured, index: Int) -> Bool {
-  round = measured.round
-  if round.pairs < 0 or @pairs != before.pairs + round.pairs { return false }
+spec fn Tally.has_added(self, before: Tally, measured: Measured, index: Size) -> Bool {
+  (nudges, typical_gap) = (measured.nudges, measured.typical_gap)
+  if @pairs != before.pairs + nudges.size { return false }
 
-  width = round.widths.get(index) else return false
-  usual_gap = before.usual_gap(measured, measured.median_gap(), width)
-  slope = slopes.average_of(measured.nudges, index, width, usual_gap)
-  share = F64(round.pairs) / F64(@pairs)
+  width = measured.tried_widths.get(index) else return false
+  pull = if width > 0.0 { total_pull(nudges, index, typical_gap) } else { 0.0 }
+  slope = measured.average_slope(index, before.slope, before.pairs)
+  weight = F64(nudges.size) / F64(@pairs)
   @name == before.name
-    and identical(@squares, before.squares + round.squares)
-    and identical(@pull, before.pull + round.pulls[index])
+    and identical(@squares, before.squares + total_squares(nudges, typical_gap))
+    and identical(@pull, before.pull + pull)
     and identical(@peak_log_evidence, max(before.peak_log_evidence, log_evidence(@pull, @squares)))
-    and identical(@slope, slopes.saturated(before.slope * (1.0 - share) + slope * share))
+    and identical(@slope, saturated(before.slope * (1.0 - weight) + slope * weight))
 }
 
 pub fn Evidence.add(edit self, measured: Measured, held: [Bool]) {
-  proved require measured.round.widths.size == @size(), held.size == @size()
+  proved require measured.tried_widths.size == @size(), held.size == @size()
   proved require every nudge in measured.nudges { nudge.signs.size == @size() }
-  proved require measured.round.pairs >= 0, @has_at_most((1 << 56) - measured.round.pairs)
+  proved require @has_at_most((1 << 56) - measured.nudges.size)
   claim @has_added(old self, measured, held)
-  claim if measured.round.pairs == 0 { identical(self, old self) }
+  claim if measured.nudges.size == 0 { identical(self, old self) }
 
   // Every nudge of a round may have had a crash, and then there's nothing to average.
-  if measured.round.pairs == 0 { return }
+  if measured.nudges.is_empty() { return }
 
-  median_gap = measured.median_gap()
+  round = Totals.of(measured.nudges, measured.tried_widths, measured.typical_gap)
   for i in 0..@tallies.size {
-    if not held[i] { @tallies[i].add(measured, median_gap, i) }
+    if held[i] { continue }
+
+    slope = measured.slope(i, @tallies[i].slope, @tallies[i].pairs)
+    @tallies[i].add(round, i, slope)
   }
 }
 
-fn Tally.add(edit self, measured: Measured, median_gap: F64, index: Size) {
-  proved require index < measured.round.widths.size, 0 <= measured.round.pairs <= (1 << 56) - @pairs
-  proved require every nudge in measured.nudges { index < nudge.signs.size }
-
-  round = measured.round
-  width = round.widths[index]
-  slope = slopes.average(measured.nudges, index, width, @usual_gap(measured, median_gap, width))
+fn Tally.add(edit self, round: Totals, index: Size, slope: F64) {
+  proved require index < round.pulls.size, 0 <= round.pairs <= (1 << 56) - @pairs
 
   @pairs += round.pairs
   @squares += round.squares
-  share = F64(round.pairs) / F64(@pairs)
-  @slope = slopes.saturated(@slope * (1.0 - share) + slope * share)
   @pull += round.pulls[index]
   @peak_log_evidence = max(@peak_log_evidence, log_evidence(@pull, @squares))
-}
 
-// The size of gap that this setting's slope takes as usual in a new round. The run's typical gap
-// wouldn't do, since it may come from rounds in which the setting was held or had another range.
-fn Tally.usual_gap(self, measured: Measured, median_gap: F64, width: F64) -> F64 {
-  proved require 0 <= measured.round.pairs <= (1 << 56) - @pairs
-
-  pairs = measured.round.pairs
-  recent = measured.typical_gap_of_last(@pairs + pairs) else return median_gap
-  predicted = slopes.saturated(@slope.abs() * width)
-
-  // A lone pair is its own median, however wild it is.
-  max(max(recent, predicted), if pairs > 1 { median_gap } else { 0.0 })
+  weight = F64(round.pairs) / F64(@pairs)
+  @slope = saturated(@slope * (1.0 - weight) + slope * weight)
 }
 
 fn log_evidence(pull: F64, squares: F64) -> F64 {

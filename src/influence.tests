@@ -1,4 +1,5 @@
 import ./spread { Spread }
+import ./totals { Nudge }
 
 // Adds a round of two pairs, in which the score changes by `rise` across half of b's range.
 fn add_round(edit evidence: Evidence, edit gaps: Spread, rise: F64) {
@@ -8,8 +9,7 @@ fn add_round(edit evidence: Evidence, edit gaps: Spread, rise: F64) {
   ]
 
   for nudge in nudges { gaps.add_nudge(nudge.difference) }
-  round = Round.of(nudges, [0.5, 0.5], 4.0)
-  evidence.add(Measured { nudges, round, recent_gaps: gaps.nudge_gaps }, [false, false])
+  evidence.add(Measured.new(nudges, [0.5, 0.5], gaps), [false, false])
 }
 
 fn evidence_from(rises: [F64]) -> Evidence {

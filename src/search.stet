@@ -5,16 +5,17 @@ part search_specs
 
 import bytes { Bytes }
 import ./halving
-import ./influence { Evidence, Measured }
+import ./influence { Evidence }
 import ./ledger { Ledger, Plan, Score, Scored }
 import ./options { Goal, Options }
 import ./point { Point }
 import ./reach { Reach }
 import ./schedule
 import ./setting { Setting }
-import ./slopes { Nudge, Round }
+import ./slopes { Measured }
 import ./spread { Spread }
 import ./stall { Stall }
+import ./totals { Nudge, Totals }
 import ./values { Values }
 import ./verdict
 
@@ -238,7 +239,7 @@ fn Search.propose(edit self, pairs: [Scored]) -> Outcome {
     )
 
     (:real(first), :real(second)) = (pair.first, pair.second) else continue
-    difference = slopes.difference(first, second)
+    difference = totals.difference(first, second)
     if pair.plan is :nudge(signs) {
       @spread.add_nudge(difference)
       nudges.push(Nudge { signs, difference })
@@ -247,29 +248,20 @@ fn Search.propose(edit self, pairs: [Scored]) -> Outcome {
     }
   }
 
-  // There's no typical gap while every nudge has tied or crashed, but then any unit will do.
-  typical_gap = @spread.typical_gap()
-  unit = typical_gap else 1.0
-  measured = Measured {
-    nudges,
-    round: Round.of(nudges, @tried_widths(), unit),
-    recent_gaps: @spread.nudge_gaps,
-  }
-
+  measured = Measured.new(nudges, @tried_widths(), @spread)
   @evidence.add(measured, @stall.held)
   @rounds += 1
 
   // Crashes steer the move, and that alone.
-  round = Round.of(nudges + crashed_nudges(pairs, @goal, unit), @full_widths(), unit)
+  (gap, widths) = (measured.typical_gap, @full_widths())
+  round = Totals.of(nudges + crashed_nudges(pairs, @goal, gap), widths, gap)
   @stall.halvings = halving.after_round(@stall.halvings, pairs)
 
   // The nudges mustn't shrink on a plateau, where they're already too small to show anything.
   if round.squares == 0.0 { return :stayed }
 
-  // Noise is weighed against the typical gap, and would mean nothing beside a made-up unit.
-  noise = if typical_gap is none { 0.0 } else { @spread.noise() else 0.0 }
   size = if @goal == :maximize { @step_size() } else { -@step_size() }
-  steps = round.steps(size, noise)
+  steps = round.steps(widths, size, @spread.step_noise())
   move = @point.moved(@settings, steps)
   @age += 1
   @stall.hold_pressing(round.pulls, @point.pressing(@settings, steps))

@@ -53,32 +53,25 @@ pub spec fn Search.has_counted(self, pairs: [Scored], before: Search) -> Bool {
   identical(@spread.nudge_gaps, nudge_gaps_after(pairs, before.spread.nudge_gaps))
     and identical(@spread.repeat_gaps, repeat_gaps_after(pairs, before.spread.repeat_gaps))
     and (any measured: Measured {
-      identical(measured.nudges, nudges_in(pairs))
-        and identical(measured.recent_gaps, @spread.nudge_gaps)
-        and @is_total(measured.round, nudges_in(pairs), before.tried_widths())
+      measured.is_of(nudges_in(pairs), before.tried_widths(), @spread)
         and @evidence.has_added(before.evidence, measured, before.stall.held)
     })
-    and any round: Round {
-      crashes = crashes_in(pairs, before.goal, round.typical_gap)
-      @is_total(round, nudges_in(pairs) + crashes, before.full_widths())
-        and @has_stepped_by(round, before)
+    and any round: Totals {
+      gap = @spread.typical_gap()
+      nudges = nudges_in(pairs) + crashes_in(pairs, before.goal, gap)
+      round.add_up(nudges, before.full_widths(), gap) and @has_stepped_by(round, before)
     }
 }
 
-spec fn Search.is_total(self, round: Round, nudges: [Nudge], widths: [F64]) -> Bool {
-  round.adds_up(nudges)
-    and identical(round.widths, widths)
-    and identical(round.typical_gap, @spread.typical_gap() else 1.0)
-}
-
 // Whether the settings took one step by these totals, or none if the round showed no gap.
-spec fn Search.has_stepped_by(self, round: Round, before: Search) -> Bool {
+spec fn Search.has_stepped_by(self, round: Totals, before: Search) -> Bool {
   if round.squares == 0.0 { return @move is none and identical(@point, before.point) }
+  if round.pulls.size != before.settings.size { return false }
 
   noise = if @spread.nudge_gaps.size == 0 { 0.0 } else { @spread.noise() else 0.0 }
   size = if before.goal == :maximize { before.step_size() } else { -before.step_size() }
-  round.widths.size == before.settings.size
-    and identical(@move else @point, before.point.moved(before.settings, round.steps(size, noise)))
+  steps = round.steps(before.full_widths(), size, noise)
+  identical(@move else @point, before.point.moved(before.settings, steps))
 }
 
 spec fn nudges_in(pairs: [Scored]) -> [Nudge] {

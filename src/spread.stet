@@ -48,18 +48,29 @@ pub fn Spread.add_repeat(edit self, difference: F64) {
   remember(edit @repeat_gaps, difference.abs(), repeat_memory)
 }
 
-// The upper quartile of the gaps between opposite nudges, which is above 0. It's none while every
-// pair has tied. The median wouldn't do: two strong settings cancel in half of all pairs, and the
-// other half would then look like outliers.
-pub fn Spread.typical_gap(self) -> F64? { quartile(@nudge_gaps, 3) }
+// The upper quartile of the gaps between opposite nudges, which is above 0. The median wouldn't do:
+// two strong settings cancel in half of all pairs, and the other half would then look like
+// outliers.
+pub fn Spread.typical_gap(self) -> F64 {
+  // While every nudge has tied or crashed, any unit will do.
+  claim if @nudge_gaps.size == 0 { result == 1.0 }
+
+  upper_quartile(@nudge_gaps) else 1.0
+}
 
 // The median gap between two scores of the same settings.
 pub fn Spread.noise(self) -> F64? {
-  measured = try quartile(@repeat_gaps, 2)
+  measured = try median(@repeat_gaps)
 
   // Nudges are just as noisy and are run more often, so they're the first to show that it has
   // fallen.
-  min(measured, quartile(@nudge_gaps, 2) else measured)
+  min(measured, median(@nudge_gaps) else measured)
+}
+
+// The noise that shortens a step. It's weighed against the typical gap, so it's 0 until that has
+// been measured too.
+pub fn Spread.step_noise(self) -> F64 {
+  if @nudge_gaps.is_empty() { 0.0 } else { @noise() else 0.0 }
 }
 
 fn remember(edit gaps: List<F64>, gap: F64, limit: Int) {
@@ -67,8 +78,12 @@ fn remember(edit gaps: List<F64>, gap: F64, limit: Int) {
   if gaps.size > limit { _ = gaps.remove(0) }
 }
 
+pub fn median(gaps: [F64]) -> F64? { quartile(gaps, 2) }
+
+pub fn upper_quartile(gaps: [F64]) -> F64? { quartile(gaps, 3) }
+
 // Between two gaps this takes the lower, since an average would let an outlier in.
-pub fn quartile(gaps: [F64], quarters: Int) -> F64? {
+fn quartile(gaps: [F64], quarters: Int) -> F64? {
   if gaps.is_empty() { return none }
   gaps.sorted_by(gap => gap)[(gaps.size - 1) * quarters / 4]
 }

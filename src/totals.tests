@@ -5,18 +5,18 @@ const balanced: List<Nudge> = [
 ]
 
 test "averaging cancels what one setting seemed to owe to another" {
-  expect Round.of(balanced, [0.5, 0.5], 4.0).steps(1.0, 0.0) == [0.25, 0.0]
+  expect Totals.of(balanced, [0.5, 0.5], 4.0).steps([0.5, 0.5], 1.0, 0.0) == [0.25, 0.0]
 }
 
 test "noise shortens the steps" {
-  expect Round.of(balanced, [0.5, 0.5], 4.0).steps(1.0, 4.0) == [0.125, 0.0]
+  expect Totals.of(balanced, [0.5, 0.5], 4.0).steps([0.5, 0.5], 1.0, 4.0) == [0.125, 0.0]
 }
 
 test "a wild score counts as three typical gaps" {
   wild = Nudge { signs: [true], difference: difference(-F64.max_value(), F64.max_value()) }
-  expect Round.of([wild], [0.5], 1e-300).steps(1.0, 0.0) == [-0.75]
+  expect Totals.of([wild], [0.5], 1e-300).steps([0.5], 1.0, 0.0) == [-0.75]
 }
 
 test "a setting that wasn't nudged gets no credit" {
-  expect Round.of(balanced, [0.0, 0.5], 4.0).pulls == [0.0, 0.0]
+  expect Totals.of(balanced, [0.0, 0.5], 4.0).pulls == [0.0, 0.0]
 }
