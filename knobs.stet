@@ -8,6 +8,7 @@ import ./src/influence
 import ./src/ledger { Ledger, Plan, Score }
 import ./src/options
 import ./src/revision
+import ./src/round
 import ./src/search { Search }
 import ./src/setting
 import ./src/values
@@ -356,7 +357,7 @@ spec fn Tuner.is_unharmed_by_crashes(
   slot = before.ledger.slots.get(id) else return false
   has_first_crashed = slot.first is some(:crash) or (side == :first and score is :crash)
   (if slot.plan is :confirm and has_first_crashed { identical(@current(), before.confirmed()) })
-    and if search.all_crashed(before.ledger.completed_by(score)) {
+    and if round.all_crashed(before.ledger.completed_by(score)) {
       identical(@search.spread, before.search.spread)
         and identical(@search.evidence, before.search.evidence)
     }

@@ -1,5 +1,6 @@
-// Decides what each round tries, and how its scores move the settings. It only ever sees whole
-// rounds, in which every pair has both scores.
+// Decides what each round tries, and how its scores move the settings. `plan` and `trials` make a
+// round's pairs. Once they all have both scores, `learn` has `propose` measure them and make a
+// move. That move's confirmation comes back through `learn` too, and goes to `judge`.
 
 part search_specs
 
@@ -10,12 +11,13 @@ import ./ledger { Ledger, Plan, Score, Scored }
 import ./options { Goal, Options }
 import ./point { Point }
 import ./reach { Reach }
+import ./round
 import ./schedule
 import ./setting { Setting }
 import ./slopes { Measured }
 import ./spread { Spread }
 import ./stall { Stall }
-import ./totals { Nudge, Totals }
+import ./totals { Totals }
 import ./values { Values }
 import ./verdict
 
@@ -116,6 +118,10 @@ fn Search.tried_widths(self) -> List<F64> { @point.tried_widths(@settings, @reac
 
 fn Search.full_widths(self) -> List<F64> { @point.full_widths(@settings, @reach()) }
 
+// Whether a nudge would try any setting at two values. It isn't enough that one is free, since it
+// may be pinned, or its nudge may have become too small to change it.
+pub fn Search.can_nudge(self) -> Bool { @full_widths().any(width => width > 0.0) }
+
 fn Search.repeats(self) -> Int { schedule.repeats(@rounds) }
 
 // Whether a round with this many pairs needs another.
@@ -141,7 +147,7 @@ pub fn Search.trials(self, plan: Plan) -> (Values, Values) {
   }
 }
 
-// Acts on a finished round.
+// Acts on a finished round, or on a finished confirmation.
 pub fn Search.learn(edit self, pairs: [Scored]) -> Outcome {
   proved require @is_full_round(pairs), @rounds < 1 << 56
   proved require @evidence.has_at_most((1 << 56) - pairs.size)
@@ -163,7 +169,7 @@ pub fn Search.learn(edit self, pairs: [Scored]) -> Outcome {
   }
 
   claim if old @move is none { @has_counted(pairs, old self) }
-  claim if all_crashed(pairs) {
+  claim if round.all_crashed(pairs) {
     identical(@spread, old @spread) and identical(@evidence, old @evidence)
   }
 
@@ -189,24 +195,7 @@ pub fn Search.learn(edit self, pairs: [Scored]) -> Outcome {
   outcome
 }
 
-// Whether a nudge would try any setting at two values. It isn't enough that one is free, since it
-// may be pinned, or its nudge may have become too small to change it.
-pub fn Search.can_nudge(self) -> Bool { @full_widths().any(width => width > 0.0) }
-
-fn Search.judge(edit self, moved: Score, previous: Score) -> Outcome {
-  move = @move.take() else panic("there's a move to judge")
-  allowance = @options.tolerance * (@spread.noise() else 0.0)
-  if verdict.undoes(@goal, moved, previous, allowance) {
-    @age += schedule.undo_aging
-    @stall.undo_move(@point.leaving(@settings, move))
-    return :undone
-  }
-
-  @point = move
-  @stall.keep_move()
-  :kept
-}
-
+// Ends a round: learns what its pairs measured, and then steps by them.
 fn Search.propose(edit self, pairs: [Scored]) -> Outcome {
   proved require @move is none, @is_full_round(pairs)
   proved require @rounds < 1 << 56, @evidence.has_at_most((1 << 56) - pairs.size)
@@ -223,48 +212,38 @@ fn Search.propose(edit self, pairs: [Scored]) -> Outcome {
 
   claim @has_counted(pairs, old self)
   claim @rounds == old @rounds + 1
-  claim if all_crashed(pairs) {
+  claim if round.all_crashed(pairs) {
     identical(@spread, old @spread) and identical(@evidence, old @evidence)
   }
 
-  var nudges = List<Nudge>()
-  for at, pair in pairs {
-    invariant identical(nudges, nudges_in(pairs[..at]))
-    invariant if all_crashed(pairs) { nudges.size == 0 and identical(@spread, old @spread) }
-    invariant nudges.size + pairs[..at].count(done => done.plan is :repeat) <= at
-    invariant identical(@spread.nudge_gaps, nudge_gaps_after(pairs[..at], old @spread.nudge_gaps))
-    invariant identical(
-      @spread.repeat_gaps,
-      repeat_gaps_after(pairs[..at], old @spread.repeat_gaps),
-    )
-
-    (:real(first), :real(second)) = (pair.first, pair.second) else continue
-    difference = totals.difference(first, second)
-    if pair.plan is :nudge(signs) {
-      @spread.add_nudge(difference)
-      nudges.push(Nudge { signs, difference })
-    } else {
-      @spread.add_repeat(difference)
-    }
-  }
-
+  // Only the pairs with two real scores are measured, across the nudges that were tried.
+  round.record_gaps(pairs, edit @spread)
+  nudges = round.scored_nudges(pairs)
   measured = Measured.new(nudges, @tried_widths(), @spread)
   @evidence.add(measured, @stall.held)
-  @rounds += 1
 
-  // Crashes steer the move, and that alone.
-  (gap, widths) = (measured.typical_gap, @full_widths())
-  round = Totals.of(nudges + crashed_nudges(pairs, @goal, gap), widths, gap)
+  @rounds += 1
   @stall.halvings = halving.after_round(@stall.halvings, pairs)
 
+  // The step is steered by the crashes as well, and goes by full nudges.
+  (gap, full_widths) = (measured.typical_gap, @full_widths())
+  steering = Totals.of(nudges + round.crashed_nudges(pairs, @goal, gap), full_widths, gap)
+  @step(steering, full_widths)
+}
+
+// Makes a round's move, which waits for its confirmation if it changes any value.
+fn Search.step(edit self, steering: Totals, full_widths: [F64]) -> Outcome {
+  proved require @move is none, @age <= 4 * (@rounds - 1)
+  proved require steering.pulls.size == @settings.size, full_widths.size == @settings.size
+
   // The nudges mustn't shrink on a plateau, where they're already too small to show anything.
-  if round.squares == 0.0 { return :stayed }
+  if steering.squares == 0.0 { return :stayed }
 
   size = if @goal == :maximize { @step_size() } else { -@step_size() }
-  steps = round.steps(widths, size, @spread.step_noise())
+  steps = steering.steps(full_widths, size, @spread.step_noise())
   move = @point.moved(@settings, steps)
   @age += 1
-  @stall.hold_pressing(round.pulls, @point.pressing(@settings, steps))
+  @stall.hold_pressing(steering.pulls, @point.pressing(@settings, steps))
 
   // If only the positions of whole settings changed, no trial could tell the difference.
   if move.values(@settings) == @confirmed() {
@@ -274,33 +253,21 @@ fn Search.propose(edit self, pairs: [Scored]) -> Outcome {
   }
 
   @move = move
-  @stall.add_move(round.pulls)
+  @stall.add_move(steering.pulls)
   :moved
 }
 
-// Returns the nudges that had a crash, scored so that a crash loses by `gap`, and ties with
-// another.
-fn crashed_nudges(pairs: [Scored], goal: Goal, gap: F64) -> List<Nudge> {
-  claim identical(result, crashes_in(pairs, goal, gap))
-  claim every nudge in result {
-    any pair in pairs {
-      pair.plan is :nudge(signs) and signs.size == nudge.signs.size
-    }
+// Ends a confirmation, by keeping its move or undoing it.
+fn Search.judge(edit self, moved: Score, previous: Score) -> Outcome {
+  move = @move.take() else panic("there's a move to judge")
+  allowance = @options.tolerance * (@spread.noise() else 0.0)
+  if verdict.undoes(@goal, moved, previous, allowance) {
+    @age += schedule.undo_aging
+    @stall.undo_move(@point.leaving(@settings, move))
+    return :undone
   }
 
-  loss = if goal == :minimize { gap } else { -gap }
-  var nudges = List<Nudge>()
-  for pair in pairs {
-    :nudge(signs) = pair.plan else continue
-    difference = match (pair.first, pair.second) {
-      (:real(_), :real(_)) => continue
-      (:crash, :real(_)) => loss
-      (:real(_), :crash) => -loss
-      (:crash, :crash) => 0.0
-    }
-
-    nudges.push(Nudge { signs, difference })
-  }
-
-  nudges
+  @point = move
+  @stall.keep_move()
+  :kept
 }

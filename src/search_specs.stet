@@ -50,77 +50,28 @@ spec fn Search.could_plan(self, plan: Plan) -> Bool {
 pub spec fn Search.has_counted(self, pairs: [Scored], before: Search) -> Bool {
   opaque
 
-  identical(@spread.nudge_gaps, nudge_gaps_after(pairs, before.spread.nudge_gaps))
-    and identical(@spread.repeat_gaps, repeat_gaps_after(pairs, before.spread.repeat_gaps))
+  identical(@spread.nudge_gaps, round.nudge_gaps_after(pairs, before.spread.nudge_gaps))
+    and identical(@spread.repeat_gaps, round.repeat_gaps_after(pairs, before.spread.repeat_gaps))
     and (any measured: Measured {
-      measured.is_of(nudges_in(pairs), before.tried_widths(), @spread)
+      measured.is_of(round.nudges_in(pairs), before.tried_widths(), @spread)
         and @evidence.has_added(before.evidence, measured, before.stall.held)
     })
-    and any round: Totals {
+    and any steering: Totals {
       gap = @spread.typical_gap()
-      nudges = nudges_in(pairs) + crashes_in(pairs, before.goal, gap)
-      round.add_up(nudges, before.full_widths(), gap) and @has_stepped_by(round, before)
+      nudges = round.nudges_in(pairs) + round.crashes_in(pairs, before.goal, gap)
+      steering.add_up(nudges, before.full_widths(), gap) and @has_stepped_by(steering, before)
     }
 }
 
 // Whether the settings took one step by these totals, or none if the round showed no gap.
-spec fn Search.has_stepped_by(self, round: Totals, before: Search) -> Bool {
-  if round.squares == 0.0 { return @move is none and identical(@point, before.point) }
-  if round.pulls.size != before.settings.size { return false }
+spec fn Search.has_stepped_by(self, steering: Totals, before: Search) -> Bool {
+  if steering.squares == 0.0 { return @move is none and identical(@point, before.point) }
+  if steering.pulls.size != before.settings.size { return false }
 
   noise = if @spread.nudge_gaps.size == 0 { 0.0 } else { @spread.noise() else 0.0 }
   size = if before.goal == :maximize { before.step_size() } else { -before.step_size() }
-  steps = round.steps(before.full_widths(), size, noise)
+  steps = steering.steps(before.full_widths(), size, noise)
   identical(@move else @point, before.point.moved(before.settings, steps))
-}
-
-spec fn nudges_in(pairs: [Scored]) -> [Nudge] {
-  last = pairs.last() else return []
-  earlier = nudges_in(pairs[..pairs.size - 1])
-  :nudge(signs) = last.plan else return earlier
-  difference = lead(last) else return earlier
-  earlier + [Nudge { signs, difference }]
-}
-
-// The nudges that had a crash, each as a loss for the crashed side by `gap`, or a tie if both did.
-spec fn crashes_in(pairs: [Scored], goal: Goal, gap: F64) -> [Nudge] {
-  last = pairs.last() else return []
-  earlier = crashes_in(pairs[..pairs.size - 1], goal, gap)
-  :nudge(signs) = last.plan else return earlier
-  if lead(last) is not none { return earlier }
-
-  is_tie = last.first is :crash and last.second is :crash
-  is_first_higher = (last.first is :crash) == (goal == :minimize)
-  earlier
-    + [Nudge { signs, difference: if is_tie { 0.0 } else if is_first_higher { gap } else { -gap } }]
-}
-
-spec fn nudge_gaps_after(pairs: [Scored], gaps: [F64]) -> [F64] {
-  last = pairs.last() else return gaps
-  earlier = nudge_gaps_after(pairs[..pairs.size - 1], gaps)
-  difference = lead(last) else return earlier
-  if last.plan is :nudge(_) and difference != 0.0 {
-    spread.with_gap(earlier, difference, 32)
-  } else {
-    earlier
-  }
-}
-
-spec fn repeat_gaps_after(pairs: [Scored], gaps: [F64]) -> [F64] {
-  last = pairs.last() else return gaps
-  earlier = repeat_gaps_after(pairs[..pairs.size - 1], gaps)
-  difference = lead(last) else return earlier
-  if last.plan is :nudge(_) { earlier } else { spread.with_gap(earlier, difference, 9) }
-}
-
-pub spec fn all_crashed(pairs: [Scored]) -> Bool {
-  every pair in pairs { pair.first is :crash or pair.second is :crash }
-}
-
-// Is none if either trial crashed.
-spec fn lead(pair: Scored) -> F64? {
-  (:real(first), :real(second)) = (pair.first, pair.second) else return none
-  (first - second).clamp(-F64.max_value(), F64.max_value())
 }
 
 // Whether a move with these scores fails its confirmation.

@@ -59,7 +59,7 @@ pub fn Measured.slope(self, index: Size, earlier_slope: F64, earlier_pairs: Size
 // The largest gap that's suggested by the setting's own pairs, by its slope so far, or by this
 // round.
 fn Measured.expected_gap(self, width: F64, earlier_slope: F64, earlier_pairs: Size) -> F64 {
-  own_gaps = @recent_gaps.last_items(min(earlier_pairs + @nudges.size, @recent_gaps.size))
+  own_gaps = @recent_gaps.last_items(earlier_pairs + @nudges.size)
 
   // A single gap may be wild, and says nothing.
   if own_gaps.size < 2 { return @median_gap }

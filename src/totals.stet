@@ -59,10 +59,6 @@ pub fn Totals.steps(self, full_widths: [F64], size: F64, noise: F64) -> List<F64
   List.filled_by(@pulls.size, i => gain / 2.0 * full_widths[i] * (@pulls[i] / F64(@pairs)))
 }
 
-// Subtracts two finite scores. A gap too large for a float becomes the largest float, which changes
-// nothing once it's capped as an outlier.
-pub fn difference(first: F64, second: F64) -> F64 { saturated(first - second) }
-
 // A score may be as large as a float can be. An infinity would go on to turn averages into NaN.
 pub fn saturated(number: F64) -> F64 { number.clamp(-F64.max_value(), F64.max_value()) }
 

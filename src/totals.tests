@@ -13,7 +13,7 @@ test "noise shortens the steps" {
 }
 
 test "a wild score counts as three typical gaps" {
-  wild = Nudge { signs: [true], difference: difference(-F64.max_value(), F64.max_value()) }
+  wild = Nudge { signs: [true], difference: saturated(-F64.max_value() - F64.max_value()) }
   expect Totals.of([wild], [0.5], 1e-300).steps([0.5], 1.0, 0.0) == [-0.75]
 }
 
