@@ -51,8 +51,17 @@ pub fn Point.values(self, settings: [Setting]) -> Values {
 pub fn Point.trials(self, settings: [Setting], reach: Reach, signs: [Bool]) -> (Values, Values) {
   proved require @fits(settings), reach.held.size == settings.size, signs.size == settings.size
   claim result.0.fit(settings) and result.1.fit(settings)
+  claim every i, width in @full_widths(settings, reach) {
+    if width > 0.0 { not identical(result.0.entries[i], result.1.entries[i]) }
+  }
 
   brackets = List.filled_by(settings.size, i => reach.tried_bracket(i, settings[i], @positions[i]))
+  prove every i, around in brackets {
+    if reach.full_bracket(i, settings[i], @positions[i]).width > 0.0 {
+      not identical(around.lower, around.upper)
+    }
+  }
+
   (trial(settings, brackets, signs, up: true), trial(settings, brackets, signs, up: false))
 }
 
@@ -80,6 +89,9 @@ pub fn Point.tried_widths(self, settings: [Setting], reach: Reach) -> List<F64> 
 pub fn Point.full_widths(self, settings: [Setting], reach: Reach) -> List<F64> {
   proved require @fits(settings), reach.held.size == settings.size
   claim result.size == settings.size
+  claim every i, width in result {
+    identical(width, reach.full_bracket(i, settings[i], @positions[i]).width)
+  }
 
   List.filled_by(settings.size, i => reach.full_bracket(i, settings[i], @positions[i]).width)
 }
