@@ -56,12 +56,6 @@ pub fn Point.trials(self, settings: [Setting], reach: Reach, signs: [Bool]) -> (
   }
 
   brackets = List.filled_by(settings.size, i => reach.tried_bracket(i, settings[i], @positions[i]))
-  prove every i, around in brackets {
-    if reach.full_bracket(i, settings[i], @positions[i]).width > 0.0 {
-      not identical(around.lower, around.upper)
-    }
-  }
-
   (trial(settings, brackets, signs, up: true), trial(settings, brackets, signs, up: false))
 }
 

@@ -44,6 +44,7 @@ pub fn find_sources(earlier: [Setting], declared: [Setting]) -> List<Int?> fails
 
   var sources = List<Int?>()
   for done, after in declared {
+    // The declarations so far each have their source.
     invariant are_sources(sources, earlier, declared[..done])
 
     source: Int? = places.get(after.name)

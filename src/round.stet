@@ -13,6 +13,7 @@ pub fn record_gaps(pairs: [Scored], edit gaps: Spread) {
   claim if all_crashed(pairs) { identical(gaps, old gaps) }
 
   for at, pair in pairs {
+    // The claims hold of the pairs so far.
     invariant if all_crashed(pairs) { identical(gaps, old gaps) }
     invariant identical(gaps.nudge_gaps, nudge_gaps_after(pairs[..at], old gaps.nudge_gaps))
     invariant identical(gaps.repeat_gaps, repeat_gaps_after(pairs[..at], old gaps.repeat_gaps))
